@@ -1,0 +1,3 @@
+# Your Password Must Contain
+
+A word duel for the terminal. SPEC.md describes it.
