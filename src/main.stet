@@ -1,6 +1,6 @@
 // Your Password Must Contain: a word duel against the computer.
-import ./word
+import ./keypad { Keypad }
 
 fn main() {
-  Console.print("Your password must contain at most {word.max_length} keys.")
+  Console.print("The door takes {Keypad("aoubglz478").passwords().size} passwords.")
 }

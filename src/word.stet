@@ -36,10 +36,24 @@ pub fn Word.keys(self) -> [u8] { @slots[..@length] }
 pub fn Word.followed_by(self, key: u8) -> Word {
   require @length < max_length
   claim result.keys() == @keys() + [key]
+  claim every word: Word {
+    (word == result)
+      == (word.length > 0 and word.stem() == self and word.keys()[word.length - 1] == key)
+  }
 
   var slots = @slots
   slots[@length] = key
   Word { slots, length: @length + 1 }
+}
+
+// The word without its last key.
+pub spec fn Word.stem(self) -> Word {
+  claim if @length > 0 { result.keys() == @keys()[..@length - 1] }
+
+  if @length == 0 { return self }
+  var slots = @slots
+  slots[@length - 1] = 0
+  Word { slots, length: @length - 1 }
 }
 
 // The fewest insertions, deletions and replacements of one key that turn one word into the other.
