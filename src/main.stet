@@ -1,7 +1,8 @@
 // Your Password Must Contain: a word duel against the computer.
-import ./keypad { Keypad }
-import ./rule
+import ./wording { Form }
 
 fn main() {
-  Console.print("The door knows {rule.all_demands(Keypad("aoubglz478")).size} demands.")
+  for form in Form.all {
+    Console.print("{form.syntax()}: your password must {form.summary}")
+  }
 }
