@@ -1,0 +1,162 @@
+// The referee, who knows both passwords and judges every move.
+import ./keypad { Keypad }
+import ./rule { Rule }
+import ./rulebook { Rulebook, obeys_all }
+import ./secret { Secret }
+import ./word { Word, edit_distance, only_the_same_word_is_free }
+import ./wording { form_of }
+
+pub type Side = human | computer
+
+pub fn Side.rival(self) -> Side {
+  if self == :human { :computer } else { :human }
+}
+
+// How things stand for the side whose turn it is. In the last two stages, that side has lost.
+pub type Stage = moving | repairing | bankrupt | unmasked
+
+// What the referee announces to both sides.
+pub type Event =
+  | ruled(author: Side, rule: Rule, broke_password: Bool)
+  | repaired(owner: Side, cost: Int)
+  | guessed(guesser: Side, guess: Word, distance: Int)
+
+pub type Duel {
+  pub readonly book: Rulebook,
+  pub readonly events: List<Event> = [],
+  pub readonly round: Int = 1,
+  pub readonly turn: Side = :human,
+  pub readonly stage: Stage = :moving,
+  // These change places with each turn. The active secret belongs to the side whose turn it is.
+  active: Secret,
+  waiting: Secret,
+}
+  // Both passwords obey every standing rule, but for one that the newest rule has just broken.
+  claim @book.keypad.accepts(@active.password) and @book.keypad.accepts(@waiting.password)
+  claim obeys_all(@waiting.password, @book.rules)
+  claim obeys_all(@active.password, @book.rules) == (@stage is :moving | :unmasked)
+  // Nobody is bankrupt while there's a repair that they can afford.
+  claim if @stage == :bankrupt {
+    every word: Word { not is_affordable_repair(word, @active, @book) }
+  }
+  // Nobody is asked for a repair that can't be made.
+  claim if @stage == :repairing {
+    any word: Word { is_affordable_repair(word, @active, @book) }
+  }
+
+spec fn is_affordable_repair(word: Word, secret: Secret, book: Rulebook) -> Bool {
+  book.keypad.accepts(word)
+    and obeys_all(word, book.rules)
+    and edit_distance(secret.password, word) <= secret.edits_left
+}
+
+pub fn Duel.new(keypad: Keypad, human: Word, computer: Word, budget: Size) -> Duel {
+  require keypad.accepts(human) and keypad.accepts(computer)
+
+  Duel { book: Rulebook(keypad), active: Secret(human, budget), waiting: Secret(computer, budget) }
+}
+
+pub fn Duel.secret(self, side: Side) -> read Secret {
+  if side == @turn { @active } else { @waiting }
+}
+
+pub fn Duel.winner(self) -> Side? {
+  if @stage is :bankrupt | :unmasked { @turn.rival() } else { none }
+}
+
+spec fn Duel.has_secrets_of(self, other: Duel) -> Bool {
+  every side: Side { @secret(side) == other.secret(side) }
+}
+
+pub fn is_open(rule: Rule, round: Int) -> Bool { form_of(rule.demand).round <= round }
+
+pub type RuleRefusal = too_early | disobeyed | redundant
+
+pub fn Duel.impose(edit self, rule: Rule) {
+  require @stage == :moving
+
+  // A rule is accepted only if its author's current password obeys it.
+  claim succeeds
+    == (rule.allows((old self).secret(old @turn).password)
+      and is_open(rule, old @round)
+      and (old @book).is_narrowed_by(rule))
+  claim if succeeds { @book.rules == old @book.rules + [rule] } else { self == old self }
+  claim if succeeds { @turn != old @turn and @stage != :unmasked }
+  claim @has_secrets_of(old self)
+
+  if not is_open(rule, @round) { fail RuleRefusal.too_early }
+  if not rule.allows(@active.password) { fail RuleRefusal.disobeyed }
+  if not @book.is_narrowed_by(rule) { fail RuleRefusal.redundant }
+
+  broke_password = not rule.allows(@waiting.password)
+  @book.add(rule)
+  @events.push(:ruled(@turn, rule, broke_password))
+  if broke_password { @stage = stage_when_broken(@waiting, @book) }
+  pass_turn(edit @turn, edit @round, edit @active, edit @waiting)
+}
+
+fn stage_when_broken(secret: Secret, book: Rulebook) -> Stage {
+  claim result is :repairing | :bankrupt
+  claim (result == :repairing) == any word: Word { is_affordable_repair(word, secret, book) }
+
+  cheapest = book.cheapest_repairs(secret.password)
+  if cheapest.words.is_empty() { panic("the author's own password obeys every rule") }
+  if cheapest.cost > secret.edits_left { return :bankrupt }
+  prove is_affordable_repair(cheapest.words[0], secret, book)
+  :repairing
+}
+
+// `number` counts from 1.
+pub data BrokenRule { number: Int }
+
+pub fn Duel.repair(edit self, word: Word) {
+  require @stage == :repairing and @book.keypad.accepts(word)
+
+  // Every repair satisfies all standing rules and costs exactly its edit distance.
+  spec before = (old self).secret(old @turn)
+  claim succeeds == is_affordable_repair(word, before, old @book)
+  claim if succeeds {
+    @secret(@turn).password == word
+      and @secret(@turn).edits_left == before.edits_left - edit_distance(before.password, word)
+      and before.repairs.is_prefix_of(@secret(@turn).repairs)
+      and @stage == :moving
+  } else {
+    self == old self
+  }
+
+  claim @turn == old @turn and @book == old @book and @waiting == old @waiting
+
+  if @book.rules.find_where(rule => not rule.allows(word)) is some(at) {
+    fail BrokenRule { number: at + 1 }
+  }
+
+  cost = @active.change(word, @book.rules.size)
+  @events.push(:repaired(@turn, cost))
+  @stage = :moving
+}
+
+pub fn Duel.guess(edit self, word: Word) {
+  require @stage == :moving
+
+  // A guess wins if it's the rival's current password, and otherwise only passes the turn.
+  claim if word == (old self).secret((old @turn).rival()).password {
+    @winner() == old @turn
+  } else {
+    @stage == :moving
+  }
+
+  claim @turn != old @turn and @book == old @book and @has_secrets_of(old self)
+
+  proof only_the_same_word_is_free(word, @waiting.password)
+  distance = word.distance_to(@waiting.password)
+  @events.push(:guessed(@turn, word, distance))
+  if distance == 0 { @stage = :unmasked }
+  pass_turn(edit @turn, edit @round, edit @active, edit @waiting)
+}
+
+// This takes the fields, because a Duel's claims don't hold in the middle of a move.
+fn pass_turn(edit turn: Side, edit round: Int, edit active: Secret, edit waiting: Secret) {
+  turn = turn.rival()
+  if turn == :human { round += 1 }
+  swap(edit active, edit waiting)
+}

@@ -1,0 +1,67 @@
+import ./helpers { small_keypad, spelled, typed }
+import ./secret { TooCostly }
+
+fn duel_of(human: Str, computer: Str, budget: Size = 3) -> Duel {
+  Duel(small_keypad, spelled(human), spelled(computer), budget)
+}
+
+test "a rule has to be open, new, and obeyed by its author" {
+  var duel = duel_of("abba", "ball")
+  expect duel.impose(typed("contain l")) fails :disobeyed
+  expect duel.impose(typed("stutter")) fails :too_early
+  duel.impose(typed("not contain 7"))
+  expect duel.turn == :computer and duel.stage == :moving
+  expect duel.impose(typed(each("not contain 7", "not end digit"))) fails :redundant
+  duel.impose(typed("contain b"))
+  duel.impose(typed("stutter"))
+  expect duel.round == 2 and duel.book.rules.size == 3
+}
+
+test "a rule is judged by its author's current password, and not by an earlier one" {
+  var duel = duel_of("abb7", "ball")
+  duel.impose(typed("contain 7"))
+  duel.repair(spelled("7all"))
+  expect duel.impose(typed("contain b")) fails :disobeyed
+  duel.impose(typed("not contain b"))
+  expect duel.stage == :repairing
+}
+
+test "a repair obeys the repairer's own rules too, and fits the budget" {
+  var duel = duel_of("abb7", "ball7")
+  duel.impose(typed("contain 7"))
+  duel.impose(typed("contain l"))
+  expect duel.repair(spelled("abb7")) fails BrokenRule { number: 2 }
+  expect duel.repair(spelled("abbl")) fails BrokenRule { number: 1 }
+  expect duel.repair(spelled("7lll")) fails TooCostly { cost: 4 }
+  duel.repair(spelled("labb7l"))
+  expect duel.secret(:human).edits_left == 1 and duel.secret(:computer).edits_left == 3
+  expect duel.events.last() == :repaired(:human, 2)
+}
+
+test "a player with no edits left plays on until a rule breaks their password" {
+  var duel = duel_of("abb7", "ball", budget: 1)
+  duel.impose(typed("contain 7"))
+  duel.repair(spelled("ball7"))
+  duel.impose(typed("contain a"))
+  expect duel.winner() is none
+  duel.impose(typed("length 4"))
+  expect duel.stage == :bankrupt and duel.winner() == :human
+}
+
+test "a guess takes a turn, and has to name the current password" {
+  var duel = duel_of("abb7", "ball")
+  duel.impose(typed("contain 7"))
+  duel.repair(spelled("ball7"))
+  duel.guess(spelled("abba"))
+  duel.guess(spelled("ball"))
+  expect duel.events.last() == :guessed(:human, spelled("ball"), 1)
+  expect duel.winner() is none
+  duel.guess(spelled("abb7"))
+  expect duel.stage == :unmasked and duel.winner() == :computer
+}
+
+test "the players may have the same password" {
+  var duel = duel_of("abba", "abba")
+  duel.guess(spelled("abba"))
+  expect duel.winner() == :human
+}
