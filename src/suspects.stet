@@ -1,0 +1,34 @@
+// What anyone who has heard the announcements can work out about the two passwords.
+import ./duel { Event, Side }
+import ./reach { Reach }
+import ./rulebook { Rulebook }
+import ./word { Word }
+
+// For each side, the words that could be its password.
+pub type Suspects { human: List<Word>, computer: List<Word> }
+
+pub fn Suspects.new(book: Rulebook) -> Suspects {
+  Suspects { human: book.allowed, computer: book.allowed }
+}
+
+pub fn Suspects.for_side(self, side: Side) -> edit List<Word> {
+  if side == :human { @human } else { @computer }
+}
+
+// `book` is the rulebook as it stands just after the event.
+pub fn Suspects.hear(edit self, event: Event, book: Rulebook) {
+  match event {
+    :ruled(author, rule, broke_password) => {
+      @for_side(author).retain(word => rule.allows(word))
+      @for_side(author.rival()).retain(word => rule.allows(word) != broke_password)
+    }
+    :repaired(owner, cost) => {
+      reach = Reach(book.keypad, @for_side(owner), cost)
+      edit words = @for_side(owner)
+      words = book.allowed.filter(word => reach.has(word))
+    }
+    :guessed(guesser, guess, distance) => {
+      @for_side(guesser.rival()).retain(word => guess.distance_to(word) == distance)
+    }
+  }
+}
