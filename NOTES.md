@@ -3,7 +3,7 @@
 ## Open questions about the spec
 - **When is a budget exhausted?** Here you may spend your last edit and play on. You lose when a rule breaks your password and every repair costs more than you have left.
 - **Do your own rules bind you?** Here they do, since a repair satisfies "all standing rules".
-- **What does a guess cost?** Here it takes your turn, in place of a rule. A wrong guess is told its edit distance from the password.
+- **What does a guess cost?** Here it takes your turn, in place of a rule. A wrong guess is told whether it's one edit from the password, two, or more.
 - **How short is a password, and of what?** Here it's 4 to 6 keys from the clubhouse's keypad of ten. With all 36 letters and digits, a duel's few rules would never make a word guessable.
 
 ## Rules that must always hold

@@ -15,11 +15,22 @@ pub fn Side.rival(self) -> Side {
 // How things stand for the side whose turn it is. In the last two stages, that side has lost.
 pub type Stage = moving | repairing | bankrupt | unmasked
 
+// How near a guess came. If far guesses were told their distance too, a player who did nothing but
+// guess would win most duels.
+pub type Warmth = right | hot | warm | cold
+
+pub table warmth_at(distance: Int) -> Warmth {
+  0    => :right
+  1    => :hot
+  2    => :warm
+  else => :cold
+}
+
 // What the referee announces to both sides.
 pub type Event =
   | ruled(author: Side, rule: Rule, broke_password: Bool)
   | repaired(owner: Side, cost: Int)
-  | guessed(guesser: Side, guess: Word, distance: Int)
+  | guessed(guesser: Side, guess: Word, warmth: Warmth)
 
 pub type Duel {
   pub readonly book: Rulebook,
@@ -148,9 +159,9 @@ pub fn Duel.guess(edit self, word: Word) {
   claim @turn != old @turn and @book == old @book and @has_secrets_of(old self)
 
   proof only_the_same_word_is_free(word, @waiting.password)
-  distance = word.distance_to(@waiting.password)
-  @events.push(:guessed(@turn, word, distance))
-  if distance == 0 { @stage = :unmasked }
+  warmth = warmth_at(word.distance_to(@waiting.password))
+  @events.push(:guessed(@turn, word, warmth))
+  if warmth == :right { @stage = :unmasked }
   pass_turn(edit @turn, edit @round, edit @active, edit @waiting)
 }
 

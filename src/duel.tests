@@ -54,10 +54,17 @@ test "a guess takes a turn, and has to name the current password" {
   duel.repair(spelled("ball7"))
   duel.guess(spelled("abba"))
   duel.guess(spelled("ball"))
-  expect duel.events.last() == :guessed(:human, spelled("ball"), 1)
+  expect duel.events.last() == :guessed(:human, spelled("ball"), :hot)
   expect duel.winner() is none
   duel.guess(spelled("abb7"))
   expect duel.stage == :unmasked and duel.winner() == :computer
+}
+
+test "a wrong guess is hot at one edit, warm at two, and cold beyond" {
+  (guess, warmth) = each(("bal7", Warmth.hot), ("ba77", Warmth.warm), ("b777", Warmth.cold))
+  var duel = duel_of("abba", "ball")
+  duel.guess(spelled(guess))
+  expect duel.events.last() == :guessed(:human, spelled(guess), warmth)
 }
 
 test "the players may have the same password" {

@@ -1,5 +1,5 @@
 // What anyone who has heard the announcements can work out about the two passwords.
-import ./duel { Event, Side }
+import ./duel { Event, Side, warmth_at }
 import ./reach { Reach }
 import ./rulebook { Rulebook }
 import ./word { Word }
@@ -27,8 +27,8 @@ pub fn Suspects.hear(edit self, event: Event, book: Rulebook) {
       edit words = @for_side(owner)
       words = book.allowed.filter(word => reach.has(word))
     }
-    :guessed(guesser, guess, distance) => {
-      @for_side(guesser.rival()).retain(word => guess.distance_to(word) == distance)
+    :guessed(guesser, guess, warmth) => {
+      @for_side(guesser.rival()).retain(word => warmth_at(guess.distance_to(word)) == warmth)
     }
   }
 }

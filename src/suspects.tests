@@ -13,7 +13,7 @@ test "a rule gives away something of both passwords" {
 test "what a wrong guess revealed is blurred by a repair, but not forgotten" {
   var book = Rulebook(small_keypad)
   var suspects = Suspects(book)
-  suspects.hear(:guessed(:human, spelled("ball"), 1), book)
+  suspects.hear(:guessed(:human, spelled("ball"), :hot), book)
   expect not suspects.for_side(:computer).has(spelled(each("ball", "abba")))
   expect suspects.for_side(:human) == book.allowed
 

@@ -27,6 +27,8 @@ pub table Form | round: Int | operands: Str | summary: Str {
   palindrome   | 5          | ""            | "read the same backwards"
 }
 
+pub const strangest_round = Form.all[Form.all.size - 1].round
+
 pub fn Form.syntax(self) -> Text { "{@name} {@operands}".trim() }
 
 pub fn form_of(demand: Demand) -> Form {

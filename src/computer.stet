@@ -1,0 +1,99 @@
+// The computer player. All that it's given is its own view of the game.
+import random { Rng }
+import ./appraisal { Appraisal, appraise_rules, draw_suspects }
+import ./duel { Warmth, warmth_at }
+import ./key { Kind, kind_of }
+import ./keypad { Keypad }
+import ./rule { Rule }
+import ./view { Move, View }
+import ./word { Word }
+import ./wording { form_of, strangest_round }
+
+// Moves are scored in edits. These weights were tuned by having the computer play itself.
+const win_worth = 5.0
+const later_win_worth = 3.5
+const cost_per_bit_revealed = 0.25
+const worth_per_bit_learned = 0.12
+const cost_per_round_of_age = 0.1
+const cost_of_reusing_a_form = 0.25
+const whim = 0.25
+
+const guesses_tried = 12
+const witness_count = 300
+
+pub fn choose_move(view: View, edit rng: Rng) -> Move uses nothing {
+  if view.must_repair { return :repair(choose_repair(view, edit rng)) }
+
+  (guess, guess_score) = best_guess(view.suspects, edit rng)
+  scored = appraise_rules(view, edit rng).map(appraisal => {
+    (appraisal.rule, score_rule(appraisal, view) + whim * rng.float())
+  })
+
+  if scored.max_by(((_, score)) => score) is some((rule, score)) and score > guess_score {
+    :impose(rule)
+  } else {
+    :guess(guess)
+  }
+}
+
+fn choose_repair(view: View, edit rng: Rng) -> Word {
+  cheapest = view.book.cheapest_repairs(view.password).words
+  cheapest[rng.below(cheapest.size)]
+}
+
+fn score_rule(appraisal: Appraisal, view: View) -> F64 {
+  if_survived = appraisal.mean_cost
+    + style_points(appraisal.rule, view)
+    - exposure(view.cover.size, appraisal.cover_share)
+  appraisal.knockout_chance * win_worth + (1.0 - appraisal.knockout_chance) * if_survived
+}
+
+// Favors the newest forms and the unused ones, so that the rules get stranger as the duel goes on.
+fn style_points(rule: Rule, view: View) -> F64 {
+  form = form_of(rule.demand)
+  age = min(view.round, strangest_round) - form.round
+  reuses = view.book.rules.count(standing => form_of(standing.demand) == form)
+  -cost_per_round_of_age * F64(age) - cost_of_reusing_a_form * F64(reuses)
+}
+
+// The harm of giving a clue away, and of the chance that the rival's very next guess is right.
+fn exposure(cover: Int, share_left: F64) -> F64 {
+  before = F64(cover)
+  after = max(before * share_left, 1.0)  // A sample can miss the password itself, which is left.
+  cost_per_bit_revealed * (before / after).log2() + win_worth * (1.0 / after - 1.0 / before)
+}
+
+// Returns a guess and its score.
+fn best_guess(suspects: [Word], edit rng: Rng) -> (Word, F64) {
+  witnesses = rng.sample(suspects, witness_count)
+  guesses = draw_suspects(suspects, guesses_tried, edit rng)
+  guess = guesses.max_by(word => bits_learned(word, witnesses)) else panic("guesses were drawn")
+  bits = bits_learned(guess, witnesses)
+  chance = 1.0 / F64(suspects.size)
+  next_chance = (1.0 - chance) * chance * bits.exp2()
+  (guess, win_worth * chance + later_win_worth * next_chance + worth_per_bit_learned * bits)
+}
+
+// The entropy of the warmth that the referee would announce.
+fn bits_learned(guess: Word, witnesses: [Word]) -> F64 {
+  var counts = List.filled(Warmth.all.size, 0)
+  for word in witnesses { counts[Int(warmth_at(guess.distance_to(word)))] += 1 }
+  shares = counts.filter(count => count > 0).map(count => F64(count) / F64(witnesses.size))
+  shares.sum(share => -share * share.log2())
+}
+
+// Shapes that can be said aloud, where c is a consonant, v a vowel and d a digit.
+const shapes = [
+  "cvcd", "vcvd", "cvcvd", "cvccv", "dcvcv", "cvcdd", "vcvcd", "cvvcd", "cvdcv", "cvcvcd", "cvccvd",
+  "cvcvdd", "dcvcvc", "vcvdcv", "cvcvcv",
+]
+
+pub fn invent_password(keypad: Keypad, edit rng: Rng) -> Word {
+  var word = Word.empty()
+  for initial in shapes[rng.below(shapes.size)].bytes {
+    keys = keypad.keys.filter(key => kind_of(key).name[0] == initial)
+    word = word.followed_by(keys[rng.below(keys.size)])
+  }
+
+  word
+}

@@ -1,0 +1,68 @@
+import ./duel { Duel, Side }
+import ./game { Game }
+import ./helpers { small_keypad, spelled, typed }
+import ./rulebook { Rulebook }
+
+fn view_of(book: Rulebook, password: Str, suspects: [Word]) -> View {
+  View {
+    book,
+    round: 1,
+    must_repair: not book.allowed.has(spelled(password)),
+    password: spelled(password),
+    edits_left: 3,
+    rival_edits_left: 3,
+    suspects,
+    cover: book.allowed,
+  }
+}
+
+test "it makes a cheapest repair" {
+  var book = Rulebook(small_keypad), rng = random.new(each(0..5))
+  book.add(typed("contain 7"))
+  book.add(typed("palindrome"))
+  expect choose_move(view_of(book, "abba", book.allowed), edit rng) == :repair(spelled("ab7ba"))
+}
+
+test "it picks the rule that hurts every suspect" {
+  book = Rulebook(Keypad("aobl47"))
+  var rng = random.new(each(0..5))
+  suspects = book.allowed.filter(word => not word.keys().has('l'))
+  expect choose_move(view_of(book, "ball", suspects), edit rng) == :impose(typed("contain l"))
+}
+
+test "it guesses when there's one suspect left" {
+  book = Rulebook(small_keypad)
+  var rng = random.new(each(0..5))
+  suspects = [spelled("abba")]
+  expect choose_move(view_of(book, "ball", suspects), edit rng) == :guess(spelled("abba"))
+}
+
+type Budget = Int where 0 <= it <= 30
+
+test "the referee accepts all its moves, and a duel with itself ends" (seed: u32, budget: Budget) {
+  var rng = random.new(seed)
+  words = small_keypad.passwords()
+  human = words[rng.below(words.size)]
+  var game = Game(Duel(small_keypad, human, invent_password(small_keypad, edit rng), budget))
+  while game.duel.winner() is none {
+    move = choose_move(game.view(game.duel.turn), edit rng)
+    _ = game.play(move)
+  }
+}
+
+test "it plays the same against two passwords until an announcement tells them apart" (seed: u32) {
+  var games =
+    ["abba7", "abbb7"].map(human => Game(Duel(small_keypad, spelled(human), spelled("ball"), 6)))
+  var rngs = [random.new(seed), random.new(seed)]
+  while games[0].duel.events == games[1].duel.events
+      and games.all(game => game.duel.stage == :moving) {
+    var moves = List<Move>()
+    for i in 0..2 {
+      _ = games[i].play(:guess(spelled("7777")))
+      moves.push(choose_move(games[i].view(Side.computer), edit rngs[i]))
+      _ = games[i].play(moves[i])
+    }
+
+    expect moves[0] == moves[1]
+  }
+}
