@@ -1,0 +1,25 @@
+// The lines that a player can type.
+import ./keypad { Keypad }
+import ./view { Move }
+import ./wording { parse_rule }
+
+// Asking one of these doesn't use up a turn.
+pub type Question = help | menu | rules
+
+pub type Command = play(Move) | ask(Question) | quit
+
+pub type RepairComesFirst {}
+
+// While a repair is owed, a word by itself is the new password.
+pub fn parse_command(line: Str, keypad: Keypad, must_repair: Bool) -> Command {
+  words = line.words().list()
+  if words is ["quit"] { return :quit }
+  if words is [word] and Question.from_name(word) is some(question) { return :ask(question) }
+
+  :play(match (must_repair, words) {
+    (true, [word]) | (true, ["repair", word]) => :repair(keypad.spell(word))
+    (true, _) => fail RepairComesFirst {}
+    (false, ["guess", ..]) => :guess(keypad.spell(words[1..].join(" ")))
+    (false, _) => :impose(parse_rule(words, keypad))
+  })
+}
