@@ -16,7 +16,7 @@ pub table Form | round: Int | operands: Str | summary: Str {
   order        | 3          | "KEY KEY"     | "have the first key somewhere before the second"
   sandwich     | 3          | ""            | "have one key between two of another, like xyx"
   lonely       | 3          | ""            | "have a digit with no vowel beside it"
-  chant        | 3          | ""            | "keep vowel from vowel, consonant from consonant, digit from digit"
+  chant        | 3          | ""            | "have no two vowels, consonants or digits in a row"
   touch        | 4          | "KEY KEY"     | "have those keys side by side, either way round"
   alphabetical | 4          | ""            | "keep its letters in alphabetical order"
   ouroboros    | 4          | ""            | "start and end with the same key"
@@ -109,7 +109,7 @@ pub fn footnote(demand: Demand, keypad: Keypad) -> Text? {
     :stutter => "the same key twice in a row"
     :touch(_, _) => "side by side, either way round"
     :chant => "no two vowels, consonants or digits in a row"
-    :sandwich => "one key between two of another, like xyx"
+    :sandwich => "a key between two of another, like xyx"
     :lonely => "one with no vowel beside it"
     :ouroboros => "start and end with the same key"
     :total(scale, _) if scale != :sum => legend(scale, keypad)

@@ -1,0 +1,141 @@
+// What the player reads during a duel. None of it is made from the computer's password.
+import ./clubhouse { Clubhouse }
+import ./duel { Event, Side, Warmth }
+import ./key { Kind, kind_of }
+import ./keypad { Keypad, min_length }
+import ./rule { Rule }
+import ./view { View }
+import ./word { max_length }
+import ./wording { Form, footnote, sentence }
+
+pub fn welcome(club: Clubhouse, budget: Int) -> Text {
+  """
+    YOUR PASSWORD MUST CONTAIN
+
+    There is one seat left in {club.title}, and the
+    computer wants it too. The {club.doorkeeper} at the door proposes a duel.
+
+    You each whisper a password, and take turns adding rules that your own obeys.
+    Whoever's password breaks must repair it, out of a budget of {edits(budget)}. Win by
+    leaving the computer a repair it can't afford, or by guessing its password.
+    But every rule you make is a clue to yours.
+
+    {keypad_line(club.keypad())}
+
+    Invent a nonsense password of {min_length} to {max_length} of these keys.
+    """
+}
+
+pub const help = """
+  On your turn, type one of these:
+    a rule       such as "contain a" or "not end digit". Your password must obey
+                 it, and from then on it binds you both.
+    guess WORD   If it's right, you win. If not, you hear how near it came.
+
+  When a rule breaks your password, type a new one that obeys every rule. Each
+  key that you insert, delete or replace costs an edit. If no repair fits what's
+  left of your budget, you lose.
+
+  These don't use up your turn:
+    menu         the kinds of rule that are open so far
+    rules        the standing rules and the score
+    quit         give up
+  """
+
+pub fn keypad_line(keypad: Keypad) -> Text {
+  "  "
+    + Kind.all
+      .map(kind => {
+        keys = keypad.keys.filter(key => kind_of(key) == kind)
+        "{kind.name}s " + keys.map(key => "[{Char(key)}]").join("")
+      })
+      .join("   ")
+}
+
+// The standing rules, each marked by whether the player's password obeys it, and then the score.
+pub fn board(view: View) -> Text {
+  var lines: List<Text> = [
+    "",
+    "=== Round {view.round} ".pad_end(66, '='),
+    keypad_line(view.book.keypad),
+    "",
+  ]
+  for at, rule in view.book.rules {
+    if at == 0 { lines.push("  Your password must...") }
+    mark = if rule.allows(view.password) { "ok" } else { "NO" }
+    lines.push("  {mark} {"{at + 1}".pad_start(2)}. {explained(rule, view.book.keypad)}")
+  }
+
+  if not view.book.rules.is_empty() { lines.push("") }
+  lines.push(score_line("You", "{view.password}", view.edits_left, view.cover.size))
+  lines.push(score_line("Computer", "???", view.rival_edits_left, view.suspects.size))
+  lines.join("\n")
+}
+
+fn score_line(name: Str, password: Str, edits_left: Int, cover: Int) -> Text {
+  hiding = if cover == 1 {
+    "with nowhere to hide"
+  } else {
+    "hiding among {cover.with_commas()} words"
+  }
+
+  "  {name.pad_end(10)}{password.pad_end(8)}{edits(edits_left)} left, {hiding}"
+}
+
+pub fn explained(rule: Rule, keypad: Keypad) -> Text {
+  note = footnote(rule.demand, keypad) else return sentence(rule)
+  "{sentence(rule)} ({note})"
+}
+
+pub fn menu(round: Int) -> Text {
+  heading = "Rules you can add. Put \"not\" before one to ban it."
+  list_forms(heading, Form.all.filter(form => form.round <= round))
+}
+
+// The forms that open in this round, if there are any.
+pub fn menu_news(round: Int) -> Text? {
+  if round == 1 { return menu(round) }
+  forms = Form.all.filter(form => form.round == round)
+  if forms.is_empty() { none } else { list_forms("Stranger rules are now on the menu:", forms) }
+}
+
+fn list_forms(heading: Str, forms: [Form]) -> Text {
+  heading + forms.map(form => "\n  {form.syntax().pad_end(15)}{form.summary}").join("")
+}
+
+pub fn prompt(view: View) -> Text {
+  if not view.must_repair { return "Your move: add a rule, or guess WORD. (menu, help)" }
+  cost = view.book.cheapest_repairs(view.password).cost
+  "Repair {view.password}: type a new password. It can be done in {edits(cost)}."
+}
+
+pub fn announcement(event: Event, club: Clubhouse) -> Text {
+  match event {
+    :ruled(author, rule, broke_password) => {
+      decrees = if author == :human { "You decree" } else { "The computer decrees" }
+      reaction = if broke_password { "rings a bell" } else { "yawns" }
+      verdict = if broke_password { "is broken!" } else { "already obeys." }
+      "{decrees}:\n  \"Your password must {sentence(rule)}.\"\n"
+        + "The {club.doorkeeper} {reaction}. {possessive(author.rival())} password {verdict}"
+    }
+    :repaired(:human, cost) => "You whisper your new password, and pay {edits(cost)}."
+    :repaired(:computer, cost) => "The computer whispers a new password, and pays {edits(cost)}."
+    :guessed(guesser, guess, warmth) => {
+      guesses = if guesser == :human { "You guess" } else { "The computer guesses" }
+      "{guesses} {guess}.\n\"{reply_to_guess(warmth)}\" says the {club.doorkeeper}."
+    }
+  }
+}
+
+table reply_to_guess(warmth: Warmth) -> Str {
+  :right => "That's the word!"
+  :hot   => "Hot! One edit away,"
+  :warm  => "Warm. Two edits away,"
+  :cold  => "Cold. Three edits away or more,"
+}
+
+fn possessive(side: Side) -> Str {
+  if side == :human { "Your" } else { "The computer's" }
+}
+
+pub fn edits(count: Int) -> Text { count.with_noun("edit", "edits") }
