@@ -52,14 +52,11 @@ pub fn keypad_line(keypad: Keypad) -> Text {
       .join("   ")
 }
 
+pub fn heading(title: Str) -> Text { "\n" + "=== {title} ".pad_end(66, '=') }
+
 // The standing rules, each marked by whether the player's password obeys it, and then the score.
 pub fn board(view: View) -> Text {
-  var lines: List<Text> = [
-    "",
-    "=== Round {view.round} ".pad_end(66, '='),
-    keypad_line(view.book.keypad),
-    "",
-  ]
+  var lines: List<Text> = [heading("Round {view.round}"), keypad_line(view.book.keypad), ""]
   for at, rule in view.book.rules {
     if at == 0 { lines.push("  Your password must...") }
     mark = if rule.allows(view.password) { "ok" } else { "NO" }
@@ -88,8 +85,8 @@ pub fn explained(rule: Rule, keypad: Keypad) -> Text {
 }
 
 pub fn menu(round: Int) -> Text {
-  heading = "Rules you can add. Put \"not\" before one to ban it."
-  list_forms(heading, Form.all.filter(form => form.round <= round))
+  title = "Rules you can add. Put \"not\" before one to ban it."
+  list_forms(title, Form.all.filter(form => form.round <= round))
 }
 
 // The forms that open in this round, if there are any.
@@ -99,8 +96,8 @@ pub fn menu_news(round: Int) -> Text? {
   if forms.is_empty() { none } else { list_forms("Stranger rules are now on the menu:", forms) }
 }
 
-fn list_forms(heading: Str, forms: [Form]) -> Text {
-  heading + forms.map(form => "\n  {form.syntax().pad_end(15)}{form.summary}").join("")
+fn list_forms(title: Str, forms: [Form]) -> Text {
+  title + forms.map(form => "\n  {form.syntax().pad_end(15)}{form.summary}").join("")
 }
 
 pub fn prompt(view: View) -> Text {

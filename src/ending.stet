@@ -1,0 +1,73 @@
+// The last screen, which says who won and shows both passwords' histories.
+import ./clubhouse { Clubhouse }
+import ./duel { Duel, Side }
+import ./narration { edits, heading }
+import ./secret { Secret }
+import ./wording { sentence }
+
+// A duel with no winner is one that the player has left.
+pub fn ending(duel: Duel, club: Clubhouse) -> Text { "{verdict(duel, club)}\n\n{histories(duel)}" }
+
+fn verdict(duel: Duel, club: Clubhouse) -> Text {
+  winner = duel.winner() else return "{heading("You slip away")}\nThe {club.doorkeeper} shrugs."
+  loser = duel.secret(winner.rival())
+  reason = if duel.stage == :unmasked {
+    "The password {loser.password} is a secret no more."
+  } else {
+    repairs = duel.book.cheapest_repairs(loser.password)
+    "The cheapest repair, such as {loser.password} to {repairs.words[0]}, takes {edits(repairs.cost)}. "
+      + "{if winner == :human { "It" } else { "You" }} had {loser.edits_left}."
+  }
+
+  match winner {
+    :human => "{heading("You win!")}\nThe computer hangs its screen in shame.\n{reason}\nWelcome to {club.title}!"
+    :computer => "{heading("The computer wins")}\n{reason}\nThe {club.doorkeeper} shuts the door. You hear happy beeping from inside."
+  }
+}
+
+// Has a column for each password, and a row for each rule and guess.
+fn histories(duel: Duel) -> Text {
+  var rows: List<Text> = [
+    row("", side => if side == :human { "YOU" } else { "COMPUTER" }),
+    row("", side => "{duel.secret(side).original}"),
+  ]
+  var rule_number = 0
+  for event in duel.events {
+    match event {
+      :ruled(author, rule, broke_password) => {
+        rule_number += 1
+        caption = "{"{rule_number}".pad_start(2)}. {subject(author)}: {sentence(rule)}"
+        rows.push(row(caption, side => {
+          if broke_password and side != author { fate(duel.secret(side), rule_number) } else { "|" }
+        }))
+      }
+      :repaired(_, _) => {}  // This is on its rule's row.
+      :guessed(guesser, guess, warmth) => {
+        caption = "    {subject(guesser)} guessed {guess}: {warmth.name}"
+        rows.push(row(caption, side => if warmth == :right and side != guesser {
+          "GUESSED"
+        } else {
+          "|"
+        }))
+      }
+    }
+  }
+
+  rows.push(row("", side => "{duel.secret(side).password}"))
+  rows.push(row("", side => "{duel.secret(side).edits_left} left"))
+  rows.join("\n")
+}
+
+// What became of a password that this rule broke.
+fn fate(secret: Secret, rule_number: Int) -> Text {
+  repair = secret.repairs.first_where(made => made.rule_number == rule_number) else return "BROKEN"
+  "{"{repair.to}".pad_end(6)} -{repair.cost}"
+}
+
+fn row(caption: Str, cell: fn(Side) -> Text) -> Text {
+  "  {cell(:human).pad_end(10)} {cell(:computer).pad_end(9)} {caption}".trim_end()
+}
+
+fn subject(side: Side) -> Str {
+  if side == :human { "you" } else { "computer" }
+}

@@ -1,0 +1,48 @@
+import ./helpers { small_keypad, spelled, typed }
+
+// It's the computer's turn, and it has one edit left to the player's none.
+fn late_duel() -> Duel {
+  var duel = Duel(small_keypad, spelled("abb7"), spelled("ball"), 3)
+  duel.impose(typed("contain 7"))
+  duel.repair(spelled("ball7"))
+  duel.impose(typed("contain l"))
+  duel.repair(spelled("aaa7l"))
+  duel.impose(typed("not contain b"))
+  duel.repair(spelled("all7"))
+  duel
+}
+
+test "the ending shows both histories, and the repair that was out of reach" {
+  var duel = late_duel()
+  duel.guess(spelled("aaa7"))
+  duel.impose(typed("start vowel"))
+  duel.impose(typed("length 4"))
+  expect ending(duel, :sock) == """
+
+    === The computer wins ============================================
+    The cheapest repair, such as aaa7l to aa7l, takes 1 edit. You had 0.
+    The toad shuts the door. You hear happy beeping from inside.
+
+      YOU        COMPUTER
+      abb7       ball
+      |          ball7  -1  1. you: contain the digit 7
+      aaa7l  -3  |          2. computer: contain the letter l
+      |          all7   -1  3. you: not contain the letter b
+      |          |             computer guessed aaa7: hot
+      |          |          4. you: start with a vowel
+      BROKEN     |          5. computer: be exactly 4 keys long
+      aaa7l      all7
+      0 left     1 left
+    """
+}
+
+test "a right guess is marked in the loser's column" {
+  var duel = late_duel()
+  duel.guess(spelled("7777"))
+  duel.guess(spelled("all7"))
+  text = ending(duel, :sock)
+  expect text.contains("=== You win!") and text.contains("The password all7 is a secret no more.")
+  expect text.contains("  |          GUESSED       you guessed all7: right\n")
+}
+
+expect ending(late_duel(), :sock).contains("=== You slip away")
