@@ -3,3 +3,6 @@ stet 55 sha384:26ddffcae810c9e652173bd82c143449b901fbec22662ef3d37be99e9c436ea6b
 // All that this program may access. If its code needs more, stet check says what to add.
 limits src/main.stet
   nobody may use files, network, programs
+  only src/main, src/session may use ports
+  // Apart from the referee, only the players' views and the last screen read a password.
+  only src/duel, src/game, src/ending may use src/duel.Duel.secret

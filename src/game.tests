@@ -1,7 +1,6 @@
 import random { Rng }
 import ./helpers { small_keypad }
 import ./rule { Rule, all_demands }
-import ./word { Word }
 
 fn any_of<T: Copy>(items: [T], edit rng: Rng) -> T { items[rng.below(items.size)] }
 

@@ -1,8 +1,19 @@
 // Your Password Must Contain: a word duel against the computer.
-import ./wording { Form }
+import cli
+import io
+import ./session
 
-fn main() {
-  for form in Form.all {
-    Console.print("{form.syntax()}: your password must {form.summary}")
-  }
+// A word duel against the computer. Type help during the game for its rules.
+data Options {
+  edits: Size = 6,  // each player's budget of edits
+  seed: Int?,       // repeat the same clubhouse and the same choices by the computer
+}
+
+Options is cli.Cli
+
+fn main() -> u8 {
+  options = cli.read<Options>("password-duel") catch e { return cli.report(e) }
+  seed = options.seed else Random.below(1_000_000_000)
+  session.run(seed, options.edits) catch e { return io.report(1, "password-duel: {e}") }
+  0
 }

@@ -110,9 +110,10 @@ pub fn announcement(event: Event, club: Clubhouse) -> Text {
   match event {
     :ruled(author, rule, broke_password) => {
       decrees = if author == :human { "You decree" } else { "The computer decrees" }
+      note = footnote(rule.demand, club.keypad()).map(text => "  ({text})\n") else ""
       reaction = if broke_password { "rings a bell" } else { "yawns" }
       verdict = if broke_password { "is broken!" } else { "already obeys." }
-      "{decrees}:\n  \"Your password must {sentence(rule)}.\"\n"
+      "{decrees}:\n  \"Your password must {sentence(rule)}.\"\n{note}"
         + "The {club.doorkeeper} {reaction}. {possessive(author.rival())} password {verdict}"
     }
     :repaired(:human, cost) => "You whisper your new password, and pay {edits(cost)}."

@@ -1,0 +1,78 @@
+// These tests run the real main on a simulated machine.
+import server/scenarios { run_command }
+
+// Plays at the Order of the Damp Sock, where the computer starts with bulbo4, and expects these
+// pieces of the output in this order.
+fn expect_duel(lines: [Str], expected: [Str], options: Str = "") {
+  scenarios.run(main, autostart: false, () => {
+    run = run_command("--seed 2 {options}", input: lines.join("\n"))
+    expect run.exit_code == 0 and run.stderr == ""
+    var rest: Str = run.stdout
+    for piece in expected {
+      expect rest.contains(piece)
+      rest = rest.cut_text(piece).1 else panic("the piece was just found")
+    }
+  })
+}
+
+test "the player wins by a guess" with scenarios {
+  expect_duel(
+    [" GLUB7\r", "", "Guess BULBO4"],
+    ["That's the word!", "You win!", "glub7      bulbo4"],
+  )
+}
+
+test "the player wins by exhausting the budget" with scenarios {
+  expect_duel(["glub7", "contain g"], ["You win!", "It had 0.", "BROKEN"], options: "--edits 0")
+}
+
+test "the player loses when a repair is out of reach" with scenarios {
+  lines = ["glub7"] + List.filled(20, "guess zzzz")
+  expect_duel(lines, ["The computer wins", "You had 0.", "BROKEN"], options: "--edits 0")
+}
+
+test "a refused line is explained, and doesn't use up the turn" with scenarios {
+  expect_duel(
+    [
+      "flumph", "glu", "glub7", "contain z", "stutter", "dance", "contain q", "guess a",
+      "guess bulbo4",
+    ],
+    [
+      "only these keys",
+      "4 to 6 keys",
+      "Hypocrite!",
+      "too strange for round 1",
+      "no rule",
+      "\"contain KEY\"",
+      "4 to 6 keys",
+      "You win!",
+    ],
+  )
+}
+
+test "a broken password has to be repaired before the next move" with scenarios {
+  expect_duel(
+    ["glub7", "contain g", "end digit", "guess bulgo4", "glub77", "zoga48", "glaub4", "end digit"],
+    [
+      "NO  4.",
+      "password first",
+      "breaks rule 2",
+      "take 6 edits, and you have 3",
+      "pay 2 edits",
+      "obeys that already",
+      "glaub4 -2",
+    ],
+    options: "--edits 3",
+  )
+}
+
+test "questions are answered, and leaving shows the histories" with scenarios {
+  expect_duel(
+    ["glub7", "help", "menu", "rules", each("quit", "")],
+    ["On your turn", "Rules you can add", "=== Round 1", "You slip away", "bulbo4", "--seed 2"],
+  )
+}
+
+test "a negative budget is refused" with scenarios {
+  scenarios.run(main, autostart: false, () => { expect run_command("--edits -1").exit_code == 2 })
+}

@@ -1,0 +1,44 @@
+// Tells the player why a line wasn't accepted, and what to try.
+import ./duel { BrokenRule, RuleRefusal }
+import ./keypad { Keypad, Misspelling, min_length }
+import ./narration { edits, explained, keypad_line }
+import ./secret { TooCostly }
+import ./view { View }
+import ./word { max_length }
+import ./wording { NotARule }
+
+pub const repair_comes_first = "Repair your password first. Type the new one, as a single word."
+
+pub fn misspelling(mistake: Misspelling, keypad: Keypad) -> Text {
+  match mistake {
+    :wrong_length => "A password has {min_length} to {max_length} keys."
+    :unknown_key => "The door has only these keys:\n{keypad_line(keypad)}"
+  }
+}
+
+pub fn not_a_rule(mistake: NotARule, keypad: Keypad) -> Text {
+  match mistake {
+    :unknown => "That's no rule the door knows. Type menu to list them, or guess WORD to guess."
+    :bad_operands(form) => {
+      keys = if form.operands.contains("KEY") { "\n{keypad_line(keypad)}" } else { "" }
+      "Type \"{form.syntax()}\": {form.summary}.{keys}"
+    }
+  }
+}
+
+pub fn rule_refusal(refusal: RuleRefusal, view: View) -> Text {
+  match refusal {
+    :too_early => "That's too strange for round {view.round}. Type menu to see what's open."
+    :disobeyed => "Hypocrite! Your own password, {view.password}, doesn't obey that."
+    :redundant => "Every word that's still allowed obeys that already. Try another."
+  }
+}
+
+pub fn broken_rule(broken: BrokenRule, view: View) -> Text {
+  rule = view.book.rules[broken.number - 1]
+  "That breaks rule {broken.number}. Your password must...\n  {explained(rule, view.book.keypad)}"
+}
+
+pub fn too_costly(price: TooCostly, view: View) -> Text {
+  "That would take {edits(price.cost)}, and you have {view.edits_left} left."
+}
