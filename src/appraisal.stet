@@ -17,7 +17,7 @@ pub data Appraisal {
   hit_chance: F64,       // The chance that the rule breaks the rival's password.
   knockout_chance: F64,  // The chance that the rival can't afford the repair.
   mean_cost: F64,        // The edits that the rival can be expected to pay.
-  cover_share: F64,      // How much of the author's cover is left.
+  cover_left: Int,       // How many words the author's password would still hide among.
 }
 
 // Leaves out the rules that would break none of the suspects that were tried.
@@ -27,18 +27,19 @@ pub fn appraise_rules(view: View, edit rng: Rng) -> List<Appraisal> {
   crowd = rng.sample(view.cover, crowd_count)
   rules_obeyed_by(view.password, view.book.keypad)
     .filter(rule => is_open(rule, view.round))
-    .map(rule => appraise(rule, victims, crowd, view.rival_edits_left))
+    .map(rule => appraise(rule, victims, crowd, view))
     .filter(appraisal => appraisal.hit_chance > 0.0)
 }
 
-fn appraise(rule: Rule, victims: [Victim], crowd: [Word], rival_edits_left: Int) -> Appraisal {
+fn appraise(rule: Rule, victims: [Victim], crowd: [Word], view: View) -> Appraisal {
   costs = victims.map(victim => victim.repair_cost(rule))
   Appraisal {
     rule,
     hit_chance: F64(costs.count(cost => cost > 0)) / F64(costs.size),
-    knockout_chance: F64(costs.count(cost => cost > rival_edits_left)) / F64(costs.size),
+    knockout_chance: F64(costs.count(cost => cost > view.rival_edits_left)) / F64(costs.size),
     mean_cost: F64(costs.sum()) / F64(costs.size),
-    cover_share: F64(crowd.count(word => rule.allows(word))) / F64(crowd.size),
+    // The crowd is only a sample, so it can miss the password itself, which is always left.
+    cover_left: max(view.cover.size * crowd.count(word => rule.allows(word)) / crowd.size, 1),
   }
 }
 

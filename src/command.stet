@@ -4,7 +4,7 @@ import ./view { Move }
 import ./wording { parse_rule }
 
 // Asking one of these doesn't use up a turn.
-pub type Question = help | menu | rules
+pub type Question = help | menu | rules | hint | suspects
 
 pub type Command = play(Move) | ask(Question) | quit
 

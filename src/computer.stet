@@ -44,7 +44,7 @@ fn choose_repair(view: View, edit rng: Rng) -> Word {
 fn score_rule(appraisal: Appraisal, view: View) -> F64 {
   if_survived = appraisal.mean_cost
     + style_points(appraisal.rule, view)
-    - exposure(view.cover.size, appraisal.cover_share)
+    - exposure(view.cover.size, appraisal.cover_left)
   appraisal.knockout_chance * win_worth + (1.0 - appraisal.knockout_chance) * if_survived
 }
 
@@ -57,9 +57,8 @@ fn style_points(rule: Rule, view: View) -> F64 {
 }
 
 // The harm of giving a clue away, and of the chance that the rival's very next guess is right.
-fn exposure(cover: Int, share_left: F64) -> F64 {
-  before = F64(cover)
-  after = max(before * share_left, 1.0)  // A sample can miss the password itself, which is left.
+fn exposure(cover_before: Int, cover_after: Int) -> F64 {
+  (before, after) = (F64(cover_before), F64(cover_after))
   cost_per_bit_revealed * (before / after).log2() + win_worth * (1.0 / after - 1.0 / before)
 }
 

@@ -68,8 +68,17 @@ test "a broken password has to be repaired before the next move" with scenarios 
 
 test "questions are answered, and leaving shows the histories" with scenarios {
   expect_duel(
-    ["glub7", "help", "menu", "rules", each("quit", "")],
-    ["On your turn", "Rules you can add", "=== Round 1", "You slip away", "bulbo4", "--seed 2"],
+    ["glub7", "help", "menu", "rules", "hint", "suspects", each("quit", "")],
+    [
+      "On your turn",
+      "Rules you can add",
+      "=== Round 1",
+      "You could type",
+      "one of 1,110,000 words",
+      "You slip away",
+      "bulbo4",
+      "--seed 2",
+    ],
   )
 }
 

@@ -39,6 +39,8 @@ pub const help = """
   These don't use up your turn:
     menu         the kinds of rule that are open so far
     rules        the standing rules and the score
+    hint         some rules that you could add, or some cheap repairs
+    suspects     the words that the computer's password could still be
     quit         give up
   """
 
@@ -101,9 +103,12 @@ fn list_forms(title: Str, forms: [Form]) -> Text {
 }
 
 pub fn prompt(view: View) -> Text {
-  if not view.must_repair { return "Your move: add a rule, or guess WORD. (menu, help)" }
+  if not view.must_repair {
+    return "Your move: add a rule, or guess WORD. (menu, hint, suspects, help)"
+  }
+
   cost = view.book.cheapest_repairs(view.password).cost
-  "Repair {view.password}: type a new password. It can be done in {edits(cost)}."
+  "Repair {view.password}: type a new password. It can be done in {edits(cost)}. (hint)"
 }
 
 pub fn announcement(event: Event, club: Clubhouse) -> Text {

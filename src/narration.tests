@@ -20,7 +20,8 @@ test "the board marks the broken rule, and the prompt gives the cheapest price" 
       You       lab7    1 edit left, hiding among 6 words
       Computer  ???     1 edit left, hiding among 1,338 words
     """
-  expect prompt(game.view(:human)) == "Repair lab7: type a new password. It can be done in 1 edit."
+  expect prompt(game.view(:human))
+    == "Repair lab7: type a new password. It can be done in 1 edit. (hint)"
 }
 
 test "everything fits a terminal of 80 columns" {

@@ -8,6 +8,7 @@ import ./computer
 import ./duel { BrokenRule, Duel, RuleRefusal }
 import ./ending { ending }
 import ./game { Game }
+import ./hints
 import ./keypad { Misspelling }
 import ./narration
 import ./refusals
@@ -16,7 +17,8 @@ import ./view { Move }
 import ./word { Word }
 import ./wording { NotARule }
 
-type Session { club: Clubhouse, game: Game, computer_rng: Rng }
+// Hints depend on the player's password, so they mustn't draw on the computer's random numbers.
+type Session { club: Clubhouse, game: Game, computer_rng: Rng, hint_rng: Rng }
 
 pub fn run(seed: Int, budget: Size) {
   var rng = random.new(seed)
@@ -26,7 +28,7 @@ pub fn run(seed: Int, budget: Size) {
   password = ask_for_password(club) else return
 
   game = Game(Duel(club.keypad(), password, computer_password, budget))
-  var session = Session { club, game, computer_rng: rng }
+  var session = Session { club, game, computer_rng: rng, hint_rng: random.stream(seed, 1) }
   session.play_duel()
   Console.print(ending(session.game.duel, club))
   Console.print("\nTo replay this duel, or to set it for a friend, use --seed {seed}.")
@@ -118,12 +120,14 @@ fn Session.invite_move(self) {
   Console.print("\n{narration.prompt(view)}")
 }
 
-fn Session.answer(self, question: Question) {
+fn Session.answer(edit self, question: Question) {
   view = @game.view(:human)
   Console.print(match question {
     :help => narration.help
     :menu => narration.menu(view.round)
     :rules => narration.board(view)
+    :hint => hints.hint(view, edit @hint_rng)
+    :suspects => hints.lineup(view.suspects, edit @hint_rng)
   })
 
   Console.print("\n{narration.prompt(view)}")
