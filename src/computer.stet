@@ -14,8 +14,8 @@ const win_worth = 5.0
 const later_win_worth = 3.5
 const cost_per_bit_revealed = 0.25
 const worth_per_bit_learned = 0.12
-const cost_per_round_of_age = 0.1
-const cost_of_reusing_a_form = 0.25
+const cost_per_round_of_age = 0.13
+const cost_of_reusing_a_form = 0.4
 const whim = 0.25
 
 const guesses_tried = 12

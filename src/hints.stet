@@ -23,12 +23,13 @@ fn repair_ideas(view: View, edit rng: Rng) -> Text {
 // These are a mixed bag, and not the best, so that the choice is still the player's.
 fn rule_ideas(view: View, edit rng: Rng) -> Text {
   var appraisals = appraise_rules(view, edit rng), by_form = Map<Form, Appraisal>()
+  if appraisals.any(has_bite) { appraisals.retain(has_bite) }
   rng.shuffle(edit appraisals)
   for appraisal in appraisals { by_form[form_of(appraisal.rule.demand)] = appraisal }
   if by_form.is_empty() { return "No rule of yours looks likely to hurt. Try a guess." }
 
   var text = idea_row("You could type", "It breaks about", "You'd hide among about")
-  for idea in rng.sample(by_form.values(), ideas_shown).sorted_by(each => each.hit_chance) {
+  for idea in rng.sample(by_form.values(), ideas_shown).sorted_by(shown => shown.hit_chance) {
     percent = (100.0 * idea.hit_chance).to_fixed(0)
     text += "\n"
       + idea_row(shorthand(idea.rule), "{percent}% of suspects", idea.cover_left.with_commas())
@@ -36,6 +37,8 @@ fn rule_ideas(view: View, edit rng: Rng) -> Text {
 
   text
 }
+
+fn has_bite(appraisal: Appraisal) -> Bool { appraisal.hit_chance >= 0.25 }
 
 fn idea_row(rule: Str, harm: Str, cover: Str) -> Text {
   "  {rule.pad_end(25)}{harm.pad_end(20)}{cover}"

@@ -2,14 +2,18 @@ import ./duel { Duel }
 import ./game { Game }
 import ./helpers { small_keypad, spelled, typed }
 
-test "the referee accepts every rule that's suggested" (seed: u32) {
+test "every rule that's suggested has bite, and the referee accepts it" (seed: u32) {
   var rng = random.new(seed)
   game = Game(Duel(small_keypad, spelled("lab7"), spelled("ball"), 3))
-  rows = hint(game.view(:human), edit rng).lines()[1..].map(row => "{row.trim().cut_text("  ").0}")
-  expect rows.size == 4
+  rows = hint(game.view(:human), edit rng).lines()[1..].map(row => "{row.trim()}")
+
+  // Each "contain" rule breaks about a fifth of these suspects, so it only sometimes makes the cut.
+  expect rows.count(row => not row.starts_with("contain")) == 3
   for row in rows {
+    (rule, some(estimates)) = row.cut_text("  ") else panic("a row has columns")
+    expect estimates.cut('%').0.trim().to_int() is some(percent) and percent >= 25
     var trial = copy game
-    _ = trial.play(:impose(typed(row)))
+    _ = trial.play(:impose(typed(rule)))
   }
 }
 

@@ -84,6 +84,7 @@ pub fn sentence(rule: Rule) -> Text {
     } else {
       "contain more than {counted(quota - 1, kind)}"
     }
+    :order(first, second) if first == second => "contain {Char(first)} at least twice"
     :order(first, second) => "have {Char(first)} somewhere before {Char(second)}"
     :repeat => "repeat a key"
     :stutter => "stutter"
