@@ -63,6 +63,10 @@ spec fn is_affordable_repair(word: Word, secret: Secret, book: Rulebook) -> Bool
 
 pub fn Duel.new(keypad: Keypad, human: Word, computer: Word, budget: Size) -> Duel {
   require keypad.accepts(human) and keypad.accepts(computer)
+  claim result.secret(:human).original == human and result.secret(:computer).original == computer
+  claim every side: Side {
+    result.secret(side).repairs.is_empty() and result.secret(side).edits_left == budget
+  }
 
   Duel { book: Rulebook(keypad), active: Secret(human, budget), waiting: Secret(computer, budget) }
 }
@@ -129,10 +133,16 @@ pub fn Duel.repair(edit self, word: Word) {
   claim if succeeds {
     @secret(@turn).password == word
       and @secret(@turn).edits_left == before.edits_left - edit_distance(before.password, word)
-      and before.repairs.is_prefix_of(@secret(@turn).repairs)
       and @stage == :moving
   } else {
     self == old self
+  }
+
+  // The history gains the new password, and loses nothing.
+  claim if succeeds {
+    @secret(@turn).original == before.original
+      and before.repairs.is_prefix_of(@secret(@turn).repairs)
+      and @secret(@turn).repairs.size == before.repairs.size + 1
   }
 
   claim @turn == old @turn and @book == old @book and @waiting == old @waiting
