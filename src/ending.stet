@@ -10,19 +10,30 @@ pub fn ending(duel: Duel, club: Clubhouse) -> Text { "{verdict(duel, club)}\n\n{
 
 fn verdict(duel: Duel, club: Clubhouse) -> Text {
   winner = duel.winner() else return "{heading("You slip away")}\nThe {club.doorkeeper} shrugs."
-  loser = duel.secret(winner.rival())
-  reason = if duel.stage == :unmasked {
-    "The password {loser.password} is a secret no more."
-  } else {
-    repairs = duel.book.cheapest_repairs(loser.password)
-    "The cheapest repair, such as {loser.password} to {repairs.words[0]}, takes {edits(repairs.cost)}. "
-      + "{if winner == :human { "It" } else { "You" }} had {loser.edits_left}."
+  reason = cause_of_defeat(duel, winner.rival())
+  lines: List<Text> = match winner {
+    :human => [
+      heading("You win!"),
+      "The computer hangs its screen in shame.",
+      reason,
+      "Welcome to {club.title}!",
+    ]
+    :computer => [
+      heading("The computer wins"),
+      reason,
+      "The {club.doorkeeper} shuts the door. You hear happy beeping from inside.",
+    ]
   }
 
-  match winner {
-    :human => "{heading("You win!")}\nThe computer hangs its screen in shame.\n{reason}\nWelcome to {club.title}!"
-    :computer => "{heading("The computer wins")}\n{reason}\nThe {club.doorkeeper} shuts the door. You hear happy beeping from inside."
-  }
+  lines.join("\n")
+}
+
+fn cause_of_defeat(duel: Duel, loser: Side) -> Text {
+  password = duel.secret(loser).password
+  if duel.stage == :unmasked { return "The password {password} is a secret no more." }
+  repairs = duel.book.cheapest_repairs(password)
+  "The cheapest repair, such as {password} to {repairs.words[0]}, takes {edits(repairs.cost)}. "
+    + "{if loser == :human { "You" } else { "It" }} had {duel.secret(loser).edits_left}."
 }
 
 // Has a column for each password, and a row for each rule and guess.

@@ -9,7 +9,7 @@ pub table Form | round: Int | operands: Str | summary: Str {
   start        | 1          | "KIND"        | "start with a vowel, consonant or digit"
   end          | 1          | "KIND"        | "end with a vowel, consonant or digit"
   repeat       | 1          | ""            | "use a key more than once"
-  least        | 2          | "N KIND"      | "have at least N (1 to 3) vowels, consonants or digits"
+  least        | 2          | "N KIND"      | "have at least N keys of that kind, for N up to 3"
   length       | 2          | "N"           | "be exactly N keys long"
   stutter      | 2          | ""            | "have the same key twice in a row"
   prime        | 2          | ""            | "have digits that add up to a prime"
