@@ -13,3 +13,16 @@
 4. The computer chooses its rules and guesses without reading my password.
 5. I only lose if my password was really guessed, or if there's really no repair that I can afford.
 6. The ending shows every password that each of us had, in order.
+
+## Other rules that a player would notice
+- You move first. A round is your turn and then the computer's, and a repair doesn't use up a turn.
+- A password can only be changed when a rule has broken it. You may pay for more than the cheapest repair.
+- A rule that shuts out no word that's still allowed is refused, so a rule can't be used to pass.
+- Both sides hear whether a rule broke a password, what a repair cost, and each guess with its warmth.
+- A guess has to fit the keypad, but needn't obey the standing rules.
+- The two passwords may be the same.
+- After a repair, the suspects are the allowed words within its cost of an earlier suspect. So the list never misses the password, but may hold words that a sharper deduction would rule out.
+- The computer starts with a password that can be said aloud.
+- The letter y is a consonant. A word with no digits has a digit sum of 0, and Roman numerals are simply added, in any order.
+- A rule can also be typed as the sentence that the game prints for it. Case and blank lines are ignored, and a refused line costs nothing.
+- Quitting or ending the input mid-duel shows both histories. The exit code is 0 whoever wins.
