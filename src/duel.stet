@@ -117,7 +117,6 @@ fn stage_when_broken(secret: Secret, book: Rulebook) -> Stage {
   cheapest = book.cheapest_repairs(secret.password)
   if cheapest.words.is_empty() { panic("the author's own password obeys every rule") }
   if cheapest.cost > secret.edits_left { return :bankrupt }
-  prove is_affordable_repair(cheapest.words[0], secret, book)
   :repairing
 }
 

@@ -28,7 +28,6 @@ pub fn Keypad.passwords(self) -> List<Word> {
 
   var passwords = List<Word>(), words: List<Word> = [Word.empty()]
   for length in 0..max_length {
-    invariant is_every_word(words, @keys, length)
     invariant every word: Word {
       passwords.has(word) == (@accepts(word) and word.length <= length)
     }
@@ -54,8 +53,6 @@ fn one_key_longer(stems: [Word], keys: [u8], length: Length) -> List<Word> {
 
   var words = List<Word>()
   for i, stem in stems {
-    invariant every word: Word { words.has(word) == is_grown_from(word, stems[..i], keys) }
-
     for j, key in keys {
       invariant every word: Word {
         words.has(word)

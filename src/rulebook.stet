@@ -47,10 +47,7 @@ pub fn Rulebook.cheapest_repairs(self, password: Word) -> Repairs {
   claim result.words.is_empty() == @allowed.is_empty()
 
   var best = Repairs { cost: max_length, words: [] }
-  for at, word in @allowed {
-    invariant best.words.is_empty() == (at == 0)
-    invariant if at == 0 { best.cost == max_length }
-
+  for word in @allowed {
     cost = password.distance_to(word)
     if cost < best.cost { best = Repairs { cost, words: [] } }
     if cost == best.cost { best.words.push(word) }

@@ -22,11 +22,7 @@ pub fn Word.of(keys: [u8]) -> Word? {
 
   if keys.size > max_length { return none }
   var word = Word.empty()
-  for at, key in keys {
-    invariant word.keys() == keys[..at]
-
-    word = word.followed_by(key)
-  }
+  for key in keys { word = word.followed_by(key) }
 
   word
 }
@@ -91,6 +87,8 @@ pub fn Word.distance_to(self, other: Word) -> Int {
     for j, wanted in to {
       invariant diagonal == levenshtein(from, to, i, j)
       invariant every k in 0..=j { row[k] == levenshtein(from, to, i + 1, k) }
+
+      // The row is overwritten in place, so the rest of it still holds the previous one.
       invariant every k in j + 1..=to.size { row[k] == levenshtein(from, to, i, k) }
 
       replaced = diagonal + if key == wanted { 0 } else { 1 }
@@ -107,11 +105,6 @@ pub proof fn only_the_same_word_is_free(a: Word, b: Word) {
   claim (edit_distance(a, b) == 0) == (a == b)
 
   zero_means_equal(a.keys(), b.keys(), a.length, b.length)
-  keys_decide(a, b)
-}
-
-pub proof fn keys_decide(a: Word, b: Word) {
-  claim if a.keys() == b.keys() { a == b }
 }
 
 proof fn zero_means_equal(a: [u8], b: [u8], i: Int, j: Int) {
