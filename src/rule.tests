@@ -1,3 +1,5 @@
+import random
+import ./clubhouse { Clubhouse }
 import ./helpers { spelled }
 
 // Each word in `met` obeys the demand and breaks the ban on it. For `unmet`, it's the reverse.
@@ -52,4 +54,65 @@ test "every total that a password can have is among the demands" {
   demands = all_demands(keypad)
   scale = each(Scale.all)
   for word in keypad.passwords() { expect demands.has(:total(scale, scale.total(word.keys()))) }
+}
+
+// The word with v for each vowel, c for each consonant and d for each digit.
+fn shape_of(text: Str) -> Text { text.bytes.map(key => kind_of(key).name[0]).utf8_lossy() }
+
+// What each demand means, by searching for pieces of text. It shares only the keys' kinds and
+// values with the code, and key.tests lists all of those.
+fn model_meets(demand: Demand, text: Str) -> Bool {
+  (keys, shape) = (text.bytes, shape_of(text))
+  letters = keys.filter(key => key.is_letter())
+  match demand {
+    :contain(key) => keys.contains([key])
+    :start(kind) => shape[0] == kind.name[0]
+    :end(kind) => shape[shape.size - 1] == kind.name[0]
+    :length(length) => text.size == length
+    :at_least(quota, kind) => shape.count(kind.name[..1]) >= quota
+    :order(a, b) => keys.filter(key => key == a or key == b).contains([a, b])
+    :repeat => Set.of(keys).size < keys.size
+    :stutter => keys.any(key => keys.contains([key, key]))
+    :touch(a, b) => keys.contains([a, b]) or keys.contains([b, a])
+    :prime => [2, 3, 5, 7, 11, 13, 17, 19, 23, 29, 31, 37, 41, 43, 47, 53].has(
+      keys.sum(key => Scale.sum.value(key))
+    )
+    :alphabetical => letters == letters.sorted()
+    :chant => not ["vv", "cc", "dd"].any(pair => shape.contains(pair))
+    :sandwich =>
+      keys.any(bread => keys.any(jam => jam != bread and keys.contains([bread, jam, bread])))
+    :lonely => ["cdc", "cdd", "ddc", "ddd"].any(piece => "c{shape}c".contains(piece))
+    :ouroboros => text.ends_with(text[..1])
+    :palindrome => keys == keys.reversed()
+    :total(scale, total) => keys.sum(key => scale.value(key)) == total
+  }
+}
+
+fn expect_agreement(demands: [Demand], word: Word) {
+  text = "{word}"
+  for demand in demands {
+    is_met = model_meets(demand, text)
+    expect (demand, text, Rule { demand }.allows(word)) == (demand, text, is_met)
+    expect Rule { demand, is_ban: true }.allows(word) != is_met
+  }
+}
+
+test "every rule agrees with a model, for every password of a small keypad" {
+  keypad = Keypad(each("al7", "ub9", "o28"))
+  demands = all_demands(keypad)
+  for word in keypad.passwords() { expect_agreement(demands, word) }
+}
+
+test "every rule agrees with a model at every clubhouse" (seed: u32) {
+  var rng = random.new(seed)
+  for club in Clubhouse.all {
+    keypad = club.keypad()
+    keys = List.filled_by(rng.between(4, 6), _ => keypad.keys[rng.below(keypad.keys.size)])
+    expect_agreement(all_demands(keypad), spelled(keys.utf8_lossy()))
+  }
+}
+
+test "just the primes are prime, up to the largest sum of digits" {
+  expect List.filled_by(55, number => number).filter(number => is_prime(number))
+    == [2, 3, 5, 7, 11, 13, 17, 19, 23, 29, 31, 37, 41, 43, 47, 53]
 }
