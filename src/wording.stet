@@ -134,7 +134,7 @@ pub type NotARule = unknown | bad_operands(Form)
 // Reads a rule's shorthand or its sentence, from words in lower case.
 pub fn parse_rule(words: [Str], keypad: Keypad) -> Rule {
   phrase = without_preamble(words)
-  if find_by_sentence(phrase.join(" "), keypad) is some(rule) { return rule }
+  if find_by_sentence(phrase.join(" ").trim_suffix("."), keypad) is some(rule) { return rule }
 
   is_ban = phrase is ["not", ..]
   rest = if is_ban { phrase[1..] } else { phrase }
@@ -153,7 +153,11 @@ fn without_preamble(words: [Str]) -> [Str] {
 }
 
 fn find_by_sentence(text: Str, keypad: Keypad) -> Rule? {
-  for demand in all_demands(keypad) {
+  // all_demands has each pair of touching keys once, but a player may name them either way round.
+  demands = all_demands(keypad)
+  mirrored =
+    demands.filter_map(demand => if demand is :touch(a, b) { Demand.touch(b, a) } else { none })
+  for demand in demands + mirrored {
     for is_ban in [false, true] {
       rule = Rule { demand, is_ban }
       if sentence(rule).equals_no_case_ascii(text) { return rule }

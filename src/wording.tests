@@ -20,6 +20,12 @@ test "every rule reads back from its shorthand and from its sentence" {
   }
 }
 
+test "a sentence is read back as it was announced, whichever way round its keys were typed" {
+  rule = parse(each("touch a 7", "touch 7 a", "not touch 7 a"))
+  expect parse(sentence(rule)) == rule
+  expect parse("Your password must {sentence(rule)}.") == rule
+}
+
 test "every form has a demand" {
   form = each(Form.all)
   expect all_demands(door).any(demand => form_of(demand) == form)
