@@ -1,3 +1,5 @@
+import ./clubhouse { Clubhouse }
+
 const door: Keypad = Keypad("aoubglz478")
 
 fn parse(text: Str) -> Rule { parse_rule(text.lower_ascii().words().list(), door) }
@@ -11,6 +13,37 @@ test "a rule can be typed in shorthand or as a sentence" {
   expect parse("contain a") == Rule { demand: :contain('a') }
 }
 
+// What a line is taken to mean, the round in which it opens, and how it's read out.
+fn reading(text: Str) -> (Demand, Int, Text) {
+  rule = parse(text)
+  (rule.demand, form_of(rule.demand).round, sentence(rule))
+}
+
+test reading {
+  "contain z"      => (:contain('z'), 1, "contain the letter z")
+  "contain 7"      => (:contain('7'), 1, "contain the digit 7")
+  "start vowel"    => (:start(:vowel), 1, "start with a vowel")
+  "end consonant"  => (:end(:consonant), 1, "end with a consonant")
+  "repeat"         => (:repeat, 1, "repeat a key")
+  "least 2 digits" => (:at_least(2, :digit), 2, "contain at least 2 digits")
+  "length 5"       => (:length(5), 2, "be exactly 5 keys long")
+  "stutter"        => (:stutter, 2, "stutter")
+  "prime"          => (:prime, 2, "have digits that add up to a prime")
+  "order z a"      => (:order('z', 'a'), 3, "have z somewhere before a")
+  "order z z"      => (:order('z', 'z'), 3, "contain z at least twice")
+  "sandwich"       => (:sandwich, 3, "contain a sandwich")
+  "lonely"         => (:lonely, 3, "contain a lonely digit")
+  "chant"          => (:chant, 3, "be easy to chant")
+  "touch a 7"      => (:touch('a', '7'), 4, "have a and 7 holding hands")
+  "alphabetical"   => (:alphabetical, 4, "keep its letters in alphabetical order")
+  "ouroboros"      => (:ouroboros, 4, "bite its own tail")
+  "holes 3"        => (:total(:holes, 3), 4, "leak through exactly 3 holes")
+  "sum 11"         => (:total(:sum, 11), 5, "have digits that add up to 11")
+  "scrabble 17"    => (:total(:scrabble, 17), 5, "score exactly 17 at Scrabble")
+  "roman 50"       => (:total(:roman, 50), 5, "be worth exactly 50 to a Roman")
+  "palindrome"     => (:palindrome, 5, "read the same backwards")
+}
+
 test "every rule reads back from its shorthand and from its sentence" {
   is_ban = each(false, true)
   for demand in all_demands(door) {
@@ -18,6 +51,13 @@ test "every rule reads back from its shorthand and from its sentence" {
     expect parse(shorthand(rule)) == rule
     expect parse(sentence(rule)) == rule
   }
+}
+
+test "no two rules of a clubhouse are read out alike" {
+  demands = all_demands(each(Clubhouse.all).keypad())
+  sentences =
+    demands.flat_map(demand => [false, true].map(is_ban => sentence(Rule { demand, is_ban })))
+  expect Set.of(sentences).size == 2 * demands.size
 }
 
 test "a sentence is read back as it was announced, whichever way round its keys were typed" {
@@ -46,4 +86,18 @@ test "a ban on a quota is read out as a ceiling" {
   expect sentence(parse("not least 3 vowels")) == "not contain more than 2 vowels"
 }
 
-expect footnote(:total(:holes, 2), door) == "add up a=1 o=1 b=1 g=1 4=1 8=2"
+fn note_on(text: Str) -> Text? { footnote(parse(text).demand, door) }
+
+test note_on {
+  "repeat"     => "anywhere in the word"
+  "stutter"    => "the same key twice in a row"
+  "touch a 7"  => "side by side, either way round"
+  "chant"      => "no two vowels, consonants or digits in a row"
+  "sandwich"   => "a key between two of another, like xyx"
+  "lonely"     => "one with no vowel beside it"
+  "ouroboros"  => "start and end with the same key"
+  "holes 2"    => "add up a=1 o=1 b=1 g=1 4=1 8=2"
+  "scrabble 9" => "add up a=1 o=1 u=1 b=3 g=2 l=1 z=10"
+  "roman 50"   => "add up l=50"
+  "sum 11"     => none
+}
