@@ -2,13 +2,15 @@
 import ./keypad { Keypad }
 import ./rule { Rule }
 import ./rulebook { Rulebook, obeys_all }
-import ./secret { Secret }
+import ./secret { Repair, Secret }
 import ./word { Word, edit_distance, only_the_same_word_is_free }
 import ./wording { form_of }
 
 pub type Side = human | computer
 
 pub fn Side.rival(self) -> Side {
+  claim result != self
+
   if self == :human { :computer } else { :human }
 }
 
@@ -24,6 +26,16 @@ pub table warmth_at(distance: Int) -> Warmth {
   1    => :hot
   2    => :warm
   else => :cold
+}
+
+// What a player takes each warmth to mean.
+spec fn Warmth.is_true_of(self, guess: Word, password: Word) -> Bool {
+  match self {
+    :right => guess == password
+    :hot => edit_distance(guess, password) == 1
+    :warm => edit_distance(guess, password) == 2
+    :cold => edit_distance(guess, password) >= 3
+  }
 }
 
 // What the referee announces to both sides.
@@ -54,6 +66,12 @@ pub type Duel {
   claim if @stage == :repairing {
     any word: Word { is_affordable_repair(word, @active, @book) }
   }
+  // Nobody is unmasked unless the rival has just named their password.
+  claim if @stage == :unmasked {
+    @events.last() == :guessed(@turn.rival(), @active.password, :right)
+  }
+  // Nothing but a repair changes a password, a history or a budget.
+  claim every method except [repair] { @has_secrets_of(old self) }
 
 spec fn is_affordable_repair(word: Word, secret: Secret, book: Rulebook) -> Bool {
   book.keypad.accepts(word)
@@ -68,6 +86,9 @@ pub fn Duel.new(keypad: Keypad, human: Word, computer: Word, budget: Size) -> Du
     result.secret(side).repairs.is_empty() and result.secret(side).edits_left == budget
   }
 
+  claim result.book.keypad == keypad and result.book.rules.is_empty() and result.events.is_empty()
+  claim result.round == 1 and result.turn == :human and result.stage == :moving
+
   Duel { book: Rulebook(keypad), active: Secret(human, budget), waiting: Secret(computer, budget) }
 }
 
@@ -76,11 +97,19 @@ pub fn Duel.secret(self, side: Side) -> read Secret {
 }
 
 pub fn Duel.winner(self) -> Side? {
+  claim (result is none) == (@stage is :moving | :repairing)
+  claim result != @turn
+
   if @stage is :bankrupt | :unmasked { @turn.rival() } else { none }
 }
 
 spec fn Duel.has_secrets_of(self, other: Duel) -> Bool {
   every side: Side { @secret(side) == other.secret(side) }
+}
+
+// Whether the turn has passed to the other side since `earlier`. A round ends with the computer's.
+spec fn Duel.is_one_turn_after(self, earlier: Duel) -> Bool {
+  @turn != earlier.turn and @round == earlier.round + if earlier.turn == :computer { 1 } else { 0 }
 }
 
 pub fn is_open(rule: Rule, round: Int) -> Bool { form_of(rule.demand).round <= round }
@@ -96,8 +125,13 @@ pub fn Duel.impose(edit self, rule: Rule) {
       and is_open(rule, old @round)
       and (old @book).is_narrowed_by(rule))
   claim if succeeds { @book.rules == old @book.rules + [rule] } else { self == old self }
-  claim if succeeds { @turn != old @turn and @stage != :unmasked }
-  claim @has_secrets_of(old self)
+  claim if succeeds { @is_one_turn_after(old self) and @stage != :unmasked }
+  claim @book.keypad == old @book.keypad and @has_secrets_of(old self)
+
+  // The rule is announced, with the truth about whether it broke the rival's password.
+  claim if succeeds {
+    @events == old @events + [:ruled(old @turn, rule, not rule.allows(@secret(@turn).password))]
+  }
 
   if not is_open(rule, @round) { fail RuleRefusal.too_early }
   if not rule.allows(@active.password) { fail RuleRefusal.disobeyed }
@@ -137,14 +171,20 @@ pub fn Duel.repair(edit self, word: Word) {
     self == old self
   }
 
-  // The history gains the new password, and loses nothing.
+  // The history gains the new password, under the newest rule's number, and loses nothing.
+  spec price = edit_distance(before.password, word)
   claim if succeeds {
     @secret(@turn).original == before.original
-      and before.repairs.is_prefix_of(@secret(@turn).repairs)
-      and @secret(@turn).repairs.size == before.repairs.size + 1
+      and @secret(@turn).repairs
+        == before.repairs
+          + [Repair { from: before.password, to: word, cost: price, rule_number: @book.rules.size }]
   }
 
-  claim @turn == old @turn and @book == old @book and @waiting == old @waiting
+  // The repair is announced, with its true cost.
+  claim if succeeds { @events == old @events + [:repaired(@turn, price)] }
+
+  claim @turn == old @turn and @round == old @round
+  claim @book == old @book and @waiting == old @waiting
 
   if @book.rules.find_where(rule => not rule.allows(word)) is some(at) {
     fail BrokenRule { number: at + 1 }
@@ -165,7 +205,12 @@ pub fn Duel.guess(edit self, word: Word) {
     @stage == :moving
   }
 
-  claim @turn != old @turn and @book == old @book and @has_secrets_of(old self)
+  claim @is_one_turn_after(old self) and @book == old @book and @has_secrets_of(old self)
+
+  // The guess is announced, with its true warmth.
+  claim @events.last() is some(:guessed(_, _, told))
+    and @events == old @events + [:guessed(old @turn, word, told)]
+    and told.is_true_of(word, @secret(@turn).password)
 
   proof only_the_same_word_is_free(word, @waiting.password)
   warmth = warmth_at(word.distance_to(@waiting.password))

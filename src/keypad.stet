@@ -9,12 +9,15 @@ pub fn Keypad.new(keys: Str) -> Keypad { Keypad { keys: keys.bytes } }
 
 // Whether a word can be a password on this door, before there are any rules.
 pub fn Keypad.accepts(self, word: Word) -> Bool {
+  claim result == (4 <= word.keys().size <= 6 and every key in word.keys() { @keys.has(key) })
+
   word.length >= min_length and word.keys().all(key => @keys.has(key))
 }
 
 pub type Misspelling = wrong_length | unknown_key
 
 pub fn Keypad.spell(self, text: Str) -> Word {
+  claim succeeds == (4 <= text.size <= 6 and every key in text.bytes { @keys.has(key) })
   claim if succeeds { @accepts(result) and result.keys() == text.bytes }
 
   if not text.bytes.all(key => @keys.has(key)) { fail Misspelling.unknown_key }

@@ -32,6 +32,10 @@ pub fn Rulebook.add(edit self, rule: Rule) {
 
 // Whether a rule would shut out any word that's still allowed.
 pub fn Rulebook.is_narrowed_by(self, rule: Rule) -> Bool {
+  claim result == any word: Word {
+    @keypad.accepts(word) and obeys_all(word, @rules) and not rule.allows(word)
+  }
+
   @allowed.any(word => not rule.allows(word))
 }
 
