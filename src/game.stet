@@ -1,9 +1,18 @@
 // A duel, with what each player has learned from it.
 import ./duel { Duel, Event, Side }
+import ./keypad { Keypad }
 import ./suspects { Suspects }
 import ./view { Move, View }
+import ./word { Word }
 
 pub type Game { pub readonly duel: Duel, suspects: Suspects }
+  // The suspects only change by hearing the referee's one new announcement.
+  claim every method {
+    self == old self
+      or (@duel.events.last() is some(event)
+        and @duel.events == old @duel.events + [event]
+        and @suspects == (old @suspects).after(event, @duel.book))
+  }
 
 pub fn Game.new(take duel: Duel) -> Game {
   suspects = Suspects(duel.book)
@@ -12,6 +21,17 @@ pub fn Game.new(take duel: Duel) -> Game {
 
 // Makes a move for the side whose turn it is, and returns the referee's announcement.
 pub fn Game.play(edit self, move: Move) -> Event {
+  claim if succeeds { @duel.events == old @duel.events + [result] } else { self == old self }
+
+  // The referee judges the very move that was made.
+  claim if succeeds {
+    match move {
+      :impose(rule) => result is :ruled(_, announced, _) and announced == rule
+      :repair(word) => result is :repaired(owner, _) and @duel.secret(owner).password == word
+      :guess(word) => result is :guessed(_, announced, _) and announced == word
+    }
+  }
+
   match move {
     :impose(rule) => @duel.impose(rule)
     // allow(slow-guard): a word has only a few keys to check.
@@ -37,6 +57,18 @@ pub fn Game.view(self, side: Side) -> View {
   }
 }
 
+// Whether two games differ only in what `side` isn't told: the rival's password and its history.
+pub spec fn Game.looks_like(self, other: Game, side: Side) -> Bool {
+  @duel.events == other.duel.events
+    and @duel.book == other.duel.book
+    and @duel.round == other.duel.round
+    and @duel.turn == other.duel.turn
+    and @duel.stage == other.duel.stage
+    and @duel.secret(side) == other.duel.secret(side)
+    and @duel.secret(side.rival()).edits_left == other.duel.secret(side.rival()).edits_left
+    and @suspects == other.suspects
+}
+
 // A player's view is the same whatever the rival's password is, and whatever it used to be.
 pub proof fn view_hides_rival_password(a: Game, b: Game, side: Side) {
   require a.duel.book == b.duel.book and a.suspects == b.suspects
@@ -46,4 +78,30 @@ pub proof fn view_hides_rival_password(a: Game, b: Game, side: Side) {
   require a.duel.secret(side) == b.duel.secret(side)
   require a.duel.secret(side.rival()).edits_left == b.duel.secret(side.rival()).edits_left
   claim a.view(side) == b.view(side)
+}
+
+// Two games look alike to a player at the start, whichever passwords the rival has in them.
+pub proof fn games_start_alike(keypad: Keypad, own: Word, a: Word, b: Word, budget: Size) {
+  require keypad.accepts(own) and keypad.accepts(a) and keypad.accepts(b)
+  claim Game(Duel(keypad, a, own, budget)).looks_like(Game(Duel(keypad, b, own, budget)), :computer)
+  claim Game(Duel(keypad, own, a, budget)).looks_like(Game(Duel(keypad, own, b, budget)), :human)
+}
+
+// They go on looking alike, suspects and all, until the referee announces different things or one
+// of them ends. The rival may make different moves in the two, such as different repairs.
+pub fn games_stay_alike(
+  edit a: Game,
+  edit b: Game,
+  side: Side,
+  in_a: Move,
+  in_b: Move,
+) -> ProofOnly<Bool> {
+  proved require a.looks_like(b, side) and (a.duel.turn != side or in_a == in_b)
+  claim result
+
+  heard_in_a = a.play(in_a) catch _ { return proof_only(true) }
+  heard_in_b = b.play(in_b) catch _ { return proof_only(true) }
+  proof_only(
+    if heard_in_a == heard_in_b and a.duel.winner() == b.duel.winner() { a.looks_like(b, side) }
+  )
 }

@@ -32,3 +32,10 @@ pub fn Suspects.hear(edit self, event: Event, book: Rulebook) {
     }
   }
 }
+
+// What `hear` leaves, for claims, which can't make a call that edits.
+pub fn Suspects.after(self, event: Event, book: Rulebook) -> Suspects {
+  var suspects = copy self
+  suspects.hear(event, book)
+  suspects
+}
