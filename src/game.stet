@@ -89,19 +89,19 @@ pub proof fn games_start_alike(keypad: Keypad, own: Word, a: Word, b: Word, budg
 
 // They go on looking alike, suspects and all, until the referee announces different things or one
 // of them ends. The rival may make different moves in the two, such as different repairs.
-pub fn games_stay_alike(
-  edit a: Game,
-  edit b: Game,
-  side: Side,
-  in_a: Move,
-  in_b: Move,
-) -> ProofOnly<Bool> {
-  proved require a.looks_like(b, side) and (a.duel.turn != side or in_a == in_b)
-  claim result
+pub proof fn games_stay_alike(a: Game, b: Game, side: Side, in_a: Move, in_b: Move) {
+  require a.looks_like(b, side) and (a.duel.turn != side or in_a == in_b)
+  claim if a.after(in_a) is some((next_a, heard_in_a))
+      and b.after(in_b) is some((next_b, heard_in_b)) {
+    if heard_in_a == heard_in_b and next_a.duel.winner() == next_b.duel.winner() {
+      next_a.looks_like(next_b, side)
+    }
+  }
+}
 
-  heard_in_a = a.play(in_a) catch _ { return proof_only(true) }
-  heard_in_b = b.play(in_b) catch _ { return proof_only(true) }
-  proof_only(
-    if heard_in_a == heard_in_b and a.duel.winner() == b.duel.winner() { a.looks_like(b, side) }
-  )
+// What `play` leaves and returns, or none if it refuses the move. This is for claims.
+pub fn Game.after(self, move: Move) -> (Game, Event)? {
+  var game = copy self
+  event = game.play(move) catch _ { return none }
+  (game, event)
 }

@@ -2,12 +2,11 @@
 import io
 import random { Rng }
 import system
+import ./bout { Bout, Opening }
 import ./clubhouse { Clubhouse }
 import ./command { Question, RepairComesFirst, parse_command }
-import ./computer
-import ./duel { BrokenRule, Duel, RuleRefusal }
+import ./duel { BrokenRule, RuleRefusal }
 import ./ending { ending }
-import ./game { Game }
 import ./hints
 import ./keypad { Misspelling }
 import ./narration
@@ -17,20 +16,28 @@ import ./view { Move }
 import ./word { Word }
 import ./wording { NotARule }
 
-// Hints depend on the player's password, so they mustn't draw on the computer's random numbers.
-type Session { club: Clubhouse, game: Game, computer_rng: Rng, hint_rng: Rng }
+// Hints depend on the player's password, so they have random numbers of their own.
+type Session { club: Clubhouse, bout: Bout, hint_rng: Rng }
 
 pub fn run(seed: Int, budget: Size) {
-  var rng = random.new(seed)
-  club = Clubhouse.all[rng.below(Clubhouse.all.size)]
-  computer_password = computer.invent_password(club.keypad(), edit rng)
+  // There's one bout, and all that it gets from the player is the password that they chose.
+  claim Bout.new.calls.size <= 1
+  claim before Bout.new(given, word, edits) {
+    identical(given, Opening(seed))
+      and edits == budget
+      and last ask_for_password returned chosen
+      and chosen == word
+  }
+
+  opening = Opening(seed)
+  club = opening.club
   Console.print(narration.welcome(club, budget))
   password = ask_for_password(club) else return
 
-  game = Game(Duel(club.keypad(), password, computer_password, budget))
-  var session = Session { club, game, computer_rng: rng, hint_rng: random.stream(seed, 1) }
+  bout = Bout(opening, password, budget)
+  var session = Session { club, bout, hint_rng: random.stream(seed, 1) }
   session.play_duel()
-  Console.print(ending(session.game.duel, club))
+  Console.print(ending(session.bout.game.duel, club))
   Console.print("\nTo replay this duel, or to set it for a friend, use --seed {seed}.")
 }
 
@@ -56,10 +63,10 @@ fn ask_for_password(club: Clubhouse) -> Word? {
 // Returns when someone has won, or the player has left.
 fn Session.play_duel(edit self) {
   keypad = @club.keypad()
-  Console.print(narration.board(@game.view(:human)))
+  Console.print(narration.board(@bout.game.view(:human)))
   @invite_move()
-  while @game.duel.winner() is none and next_line() is some(line) {
-    command = parse_command(line, keypad, @game.duel.stage == :repairing) catch failure {
+  while @bout.game.duel.winner() is none and next_line() is some(line) {
+    command = parse_command(line, keypad, @bout.game.duel.stage == :repairing) catch failure {
       Console.print(match failure {
         Misspelling(mistake) => refusals.misspelling(mistake, keypad)
         NotARule(mistake) => refusals.not_a_rule(mistake, keypad)
@@ -78,8 +85,8 @@ fn Session.play_duel(edit self) {
 }
 
 fn Session.play_human(edit self, move: Move) {
-  event = @game.play(move) catch failure {
-    view = @game.view(:human)
+  event = @bout.play_human(move) catch failure {
+    view = @bout.game.view(:human)
     Console.print(match failure {
       RuleRefusal(refusal) => refusals.rule_refusal(refusal, view)
       BrokenRule(broken) => refusals.broken_rule(broken, view)
@@ -90,29 +97,23 @@ fn Session.play_human(edit self, move: Move) {
   }
 
   Console.print("\n" + narration.announcement(event, @club))
-  if @game.duel.turn == :computer { @play_computer() }
-  if @game.duel.winner() is none { @invite_move() }
+  if @bout.game.duel.turn == :computer { @play_computer() }
+  if @bout.game.duel.winner() is none { @invite_move() }
 }
 
 fn Session.play_computer(edit self) {
-  // The computer is only ever shown its own view.
-  claim before computer.choose_move(view, _) {
-    last Game.view(_, side) returned seen and side == :computer and seen == view
-  }
-
-  while @game.duel.turn == :computer and @game.duel.winner() is none {
-    move = computer.choose_move(@game.view(:computer), edit @computer_rng)
-    event = @game.play(move) catch _ { panic("the computer only makes legal moves") }
+  while @bout.game.duel.turn == :computer and @bout.game.duel.winner() is none {
+    (move, event) = @bout.play_computer()
     Console.print(
       (if move is :repair(_) { "" } else { "\n" }) + narration.announcement(event, @club)
     )
   }
 
-  if @game.duel.winner() is none { Console.print(narration.board(@game.view(:human))) }
+  if @bout.game.duel.winner() is none { Console.print(narration.board(@bout.game.view(:human))) }
 }
 
 fn Session.invite_move(self) {
-  view = @game.view(:human)
+  view = @bout.game.view(:human)
   if not view.must_repair and narration.menu_news(view.round) is some(news) {
     Console.print("\n{news}")
   }
@@ -121,7 +122,7 @@ fn Session.invite_move(self) {
 }
 
 fn Session.answer(edit self, question: Question) {
-  view = @game.view(:human)
+  view = @bout.game.view(:human)
   Console.print(match question {
     :help => narration.help
     :menu => narration.menu(view.round)

@@ -1,0 +1,109 @@
+// A game against the computer. The computer's random numbers are private to this module, so that
+// code which has the player's password can't stir it into them.
+import random { Rng }
+import ./clubhouse { Clubhouse }
+import ./computer
+import ./duel { Duel, Event, Side }
+import ./game { Game, games_stay_alike, view_hides_rival_password }
+import ./view { Move, View }
+import ./word { Word }
+
+// What the seed settles before the player has a password.
+pub type Opening { pub readonly club: Clubhouse, computer_password: Word, rng: Rng }
+
+pub fn Opening.new(seed: Int) -> Opening {
+  var rng = random.new(seed)
+  club = Clubhouse.all[rng.below(Clubhouse.all.size)]
+  computer_password = computer.invent_password(club.keypad(), edit rng)
+  Opening { club, computer_password, rng }
+}
+
+pub type Bout { pub readonly game: Game, rng: Rng }
+  // Nothing else draws the computer's random numbers, or takes its turn.
+  claim every method except [play_computer] {
+    identical(@rng, old @rng) and (old @game.duel.turn == :human or @game == old @game)
+  }
+
+pub fn Bout.new(opening: Opening, password: Word, budget: Size) -> Bout {
+  claim result.game.duel.secret(:human).original == password
+  claim every side: Side { result.game.duel.secret(side).edits_left == budget }
+
+  duel = Duel(opening.club.keypad(), password, opening.computer_password, budget)
+  Bout { game: Game(duel), rng: opening.rng }
+}
+
+pub fn Bout.play_human(edit self, move: Move) -> Event {
+  require @game.duel.turn == :human
+  claim if succeeds {
+    (old @game).after(move) == (@game, result)
+  } else {
+    identical(self, old self)
+  }
+
+  @game.play(move)
+}
+
+pub fn Bout.play_computer(edit self) -> (Move, Event) {
+  require @game.duel.turn == :computer
+
+  // The computer is only ever shown its own view.
+  claim before computer.choose_move(view, _) {
+    last Game.view(_, side) returned seen and side == :computer and seen == view
+  }
+
+  // Its move, and its later random numbers, come from that view and its random numbers alone.
+  claim identical((result.0, @rng), decide((old @game).view(:computer), old @rng))
+
+  // The move that's reported is the one that's played.
+  claim (old @game).after(result.0) == (@game, result.1)
+
+  (move, rng) = decide(@game.view(:computer), @rng)
+  @rng = rng
+  event = @game.play(move) catch _ { panic("the computer only makes legal moves") }
+  (move, event)
+}
+
+// Returns the computer's move, and its random numbers as they are afterward.
+fn decide(view: View, take rng: Rng) -> (Move, Rng) {
+  move = computer.choose_move(view, edit rng)
+  (move, rng)
+}
+
+// The computer chooses its moves without reading the player's password. This plays two bouts from
+// one opening, in which the player has any two passwords and makes any moves. The computer's moves
+// are the same in both, until the referee announces different things or one of the bouts ends.
+// A refused move changes nothing, by play_human's claim, so leaving those out loses no bout.
+pub fn computer_plays_blind(
+  opening: Opening,
+  budget: Size,
+  passwords: (Word, Word),
+  moves: [(Move, Move)],
+) -> Bool fails nothing {
+  claim result
+
+  var a = Bout(opening, passwords.0, budget), b = Bout(opening, passwords.1, budget)
+  var moves_made = 0
+  while a.game.duel.winner() is none and b.game.duel.winner() is none {
+    invariant identical(a.rng, b.rng)
+    invariant a.game.duel.winner() != b.game.duel.winner() or a.game.looks_like(b.game, :computer)
+
+    spec (game_a, game_b) = (a.game, b.game)
+    if a.game.duel.turn == :computer {
+      proof view_hides_rival_password(game_a, game_b, :computer)
+      (move_in_a, heard_in_a) = a.play_computer()
+      (move_in_b, heard_in_b) = b.play_computer()
+      if move_in_a != move_in_b { return false }
+      proof games_stay_alike(game_a, game_b, :computer, move_in_a, move_in_b)
+      if heard_in_a != heard_in_b { break }
+    } else {
+      (move_in_a, move_in_b) = moves.get(moves_made) else break
+      moves_made += 1
+      proof games_stay_alike(game_a, game_b, :computer, move_in_a, move_in_b)
+      heard_in_a = a.play_human(move_in_a) catch _ { break }
+      heard_in_b = b.play_human(move_in_b) catch _ { break }
+      if heard_in_a != heard_in_b { break }
+    }
+  }
+
+  true
+}
