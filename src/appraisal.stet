@@ -22,6 +22,10 @@ pub data Appraisal {
 
 // Leaves out the rules that would break none of the suspects that were tried.
 pub fn appraise_rules(view: View, edit rng: Rng) -> List<Appraisal> {
+  claim every appraisal in result {
+    appraisal.rule.allows(view.password) and is_open(appraisal.rule, view.round)
+  }
+
   victims = draw_suspects(view.suspects, victim_count, edit rng)
     .map(word => Victim(word, view.book.allowed))
   crowd = rng.sample(view.cover, crowd_count)

@@ -1,12 +1,12 @@
 // The computer player. All that it's given is its own view of the game.
 import random { Rng }
 import ./appraisal { Appraisal, appraise_rules, draw_suspects }
-import ./duel { Warmth, warmth_at }
+import ./duel { Warmth, is_open, warmth_at }
 import ./key { Kind, kind_of }
 import ./keypad { Keypad }
 import ./rule { Rule }
 import ./view { Move, View }
-import ./word { Word }
+import ./word { Word, edit_distance }
 import ./wording { form_of, strangest_round }
 
 // Moves are scored in edits. These weights were tuned by having the computer play itself.
@@ -22,12 +22,27 @@ const guesses_tried = 12
 const witness_count = 300
 
 pub fn choose_move(view: View, edit rng: Rng) -> Move uses nothing {
+  claim (result is :repair(_)) == view.must_repair
+
+  // No allowed word is cheaper than its repair, and it only tries a rule that's open and that its
+  // own password obeys.
+  claim match result {
+    :repair(word) => view.book.allowed.has(word) and every other in view.book.allowed {
+      edit_distance(view.password, word) <= edit_distance(view.password, other)
+    }
+    :impose(rule) => rule.allows(view.password) and is_open(rule, view.round)
+    :guess(_) => true
+  }
+
   if view.must_repair { return :repair(choose_repair(view, edit rng)) }
 
   (guess, guess_score) = best_guess(view.suspects, edit rng)
-  scored = appraise_rules(view, edit rng).map(appraisal => {
-    (appraisal.rule, score_rule(appraisal, view) + whim * rng.float())
-  })
+  var scored = List<(Rule, F64)>()
+  for appraisal in appraise_rules(view, edit rng) {
+    invariant every (rule, _) in scored { rule.allows(view.password) and is_open(rule, view.round) }
+
+    scored.push((appraisal.rule, score_rule(appraisal, view) + whim * rng.float()))
+  }
 
   if scored.max_by(((_, score)) => score) is some((rule, score)) and score > guess_score {
     :impose(rule)
