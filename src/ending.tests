@@ -1,4 +1,6 @@
-import ./helpers { small_keypad, spelled, typed }
+import random
+import ./game { Game }
+import ./helpers { any_of, small_keypad, spelled, typed, wild_move }
 
 // It's the computer's turn, and it has one edit left to the player's none.
 fn late_duel() -> Duel {
@@ -46,3 +48,45 @@ test "a right guess is marked in the loser's column" {
 }
 
 expect ending(late_duel(), :sock).contains("=== You slip away")
+
+// The cells of one side's column, without its title and the rows on which nothing happened to it.
+fn column(duel: Duel, side: Side) -> List<Text> {
+  (from, to) = if side == :human { (2, 13) } else { (13, 23) }
+  histories(duel)
+    .lines()[1..]
+    .map(line => line.pad_end(to)[from..to].words().list().join(" "))
+    .filter(cell => cell != "|")
+}
+
+type Budget = Int where 0 <= it <= 12
+
+test "wherever a duel stops, each column has every password that its side had" (
+  seed: u32,
+  budget: Budget,
+) {
+  var rng = random.new(seed)
+  words = small_keypad.passwords()
+  var passwords = [any_of(words, edit rng), any_of(words, edit rng)]
+  var game = Game(Duel(small_keypad, passwords[0], passwords[1], budget))
+  var cells = passwords.map(word => List.filled(1, "{word}")), edits_left = [budget, budget]
+  while game.duel.winner() is none {
+    mover = Int(game.duel.turn)
+    move = wild_move(game.view(game.duel.turn), edit rng)
+    _ = game.play(move) catch _ { continue }
+    match move {
+      :impose(rule) => if not rule.allows(passwords[1 - mover]) { cells[1 - mover].push("BROKEN") }
+      :guess(word) => if word == passwords[1 - mover] { cells[1 - mover].push("GUESSED") }
+      :repair(word) => {
+        cost = passwords[mover].distance_to(word)
+        expect cells[mover].pop() == "BROKEN"
+        cells[mover].push("{word} -{cost}")
+        passwords[mover] = word
+        edits_left[mover] -= cost
+      }
+    }
+
+    for at, side in Side.all {
+      expect column(game.duel, side) == cells[at] + ["{passwords[at]}", "{edits_left[at]} left"]
+    }
+  }
+}

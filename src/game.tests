@@ -1,24 +1,5 @@
-import random { Rng }
-import ./helpers { small_keypad }
-import ./rule { Rule, all_demands }
-
-fn any_of<T: Copy>(items: [T], edit rng: Rng) -> T { items[rng.below(items.size)] }
-
-// The referee refuses many of these, and the repairs are seldom the cheapest.
-fn wild_move(view: View, edit rng: Rng) -> Move {
-  if view.must_repair {
-    :repair(
-      any_of(
-        view.book.allowed.filter(word => view.password.distance_to(word) <= view.edits_left + 1),
-        edit rng,
-      )
-    )
-  } else if rng.chance(0.15) {
-    :guess(any_of(view.suspects, edit rng))
-  } else {
-    :impose(Rule { demand: any_of(all_demands(small_keypad), edit rng), is_ban: rng.chance(0.5) })
-  }
-}
+import random
+import ./helpers { any_of, small_keypad, wild_move }
 
 test "whatever is played, each password stays among its suspects" (seed: u32) {
   var rng = random.new(seed)
@@ -29,6 +10,34 @@ test "whatever is played, each password stays among its suspects" (seed: u32) {
     _ = game.play(move) catch _ { continue }
     for side in Side.all {
       expect game.view(side.rival()).suspects.has(game.duel.secret(side).password)
+    }
+  }
+}
+
+// The suspects after an announcement, by measuring each word against each earlier suspect.
+fn model_suspects(earlier: [Word], side: Side, event: Event, allowed: [Word]) -> List<Word> {
+  match event {
+    :ruled(author, rule, broke) =>
+      earlier.filter(word => rule.allows(word) == (author == side or not broke))
+    :repaired(owner, cost) if owner == side =>
+      allowed.filter(word => earlier.any(was => was.distance_to(word) <= cost))
+    :guessed(guesser, guess, warmth) if guesser != side =>
+      earlier.filter(word => min(guess.distance_to(word), 3) == Int(warmth))
+    else => earlier
+  }
+}
+
+test "the suspects are just the words that the announcements leave" (seed: u32) {
+  var rng = random.new(seed)
+  keypad = Keypad("a7")
+  words = keypad.passwords()
+  var game = Game(Duel(keypad, any_of(words, edit rng), any_of(words, edit rng), 8))
+  var model = [words, words]
+  while game.duel.winner() is none {
+    event = game.play(wild_move(game.view(game.duel.turn), edit rng)) catch _ { continue }
+    for at, side in Side.all {
+      model[at] = model_suspects(model[at], side, event, game.duel.book.allowed)
+      expect game.view(side).cover == model[at] and game.view(side.rival()).suspects == model[at]
     }
   }
 }

@@ -2,7 +2,7 @@
 """Plays whole duels against the built program through pipes, answering each prompt as it comes.
 
 It takes its moves from the hints. Afterward it checks the ending's histories against what it typed,
-and each price against an edit distance of its own. Pass a number to play more duels.
+and has referee.py check every announcement against those histories. Pass a number to play more duels.
 """
 import os
 import random
@@ -11,19 +11,15 @@ import subprocess
 import sys
 import threading
 
-BUDGET = 6
+from referee import HUMAN, audit, distance, events_in
+
 PROMPTS = ("Invent a", "Your move:", "Repair ")
 
 
-def distance(a, b):
-    if not a or not b:
-        return len(a) + len(b)
-    return min(distance(a[1:], b) + 1, distance(a, b[1:]) + 1, distance(a[1:], b[1:]) + (a[0] != b[0]))
-
-
 class Door:
-    def __init__(self, seed):
-        command = [os.environ["PROGRAM"], "--seed", str(seed)]
+    def __init__(self, seed, budget):
+        command = [os.environ["PROGRAM"], "--seed", str(seed)] + (["--edits", str(budget)] if budget != 6 else [])
+        self.transcript = ""
         self.process = subprocess.Popen(command, stdin=subprocess.PIPE, stdout=subprocess.PIPE, text=True)
         watchdog = threading.Timer(60, self.process.kill)
         watchdog.daemon = True
@@ -37,6 +33,7 @@ class Door:
             text += line
             if line.startswith(PROMPTS):
                 break
+        self.transcript += text
         return text
 
     def say(self, line):
@@ -54,7 +51,7 @@ def choose_move(door, rng):
     return rng.choice(ideas)
 
 
-def check_history(column):
+def check_history(column, budget):
     """Checks one column of the ending, and returns its passwords."""
     original, *rows, final, left = column
     words, spent = [original], 0
@@ -64,12 +61,13 @@ def check_history(column):
             assert -int(cost) == distance(words[-1], word), column
             words.append(word)
             spent -= int(cost)
-    assert final == words[-1] and spent <= BUDGET and left == f"{BUDGET - spent} left", column
+    assert final == words[-1] and spent <= budget and left == f"{budget - spent} left", column
     return words
 
 
-def play(seed):
-    rng, door = random.Random(seed), Door(seed)
+def play(seed, budget):
+    """Plays and checks one duel, and returns its keys."""
+    rng, door = random.Random(seed), Door(seed, budget)
     keys = re.findall(r"\[(.)\]", door.read())
     typed = ["".join(rng.choices(keys, k=rng.randint(4, 6)))]
     text = door.say(typed[0])
@@ -82,10 +80,20 @@ def play(seed):
     assert door.process.wait() == 0
 
     rows = text.split("COMPUTER\n")[1].split("\n\n")[0].splitlines()
-    assert check_history([row[:13].strip() for row in rows]) == typed, text
-    check_history([row[13:22].strip() for row in rows])
-    return text
+    assert check_history([row[:13].strip() for row in rows], budget) == typed, text
+    theirs = check_history([row[13:22].strip() for row in rows], budget)
+    print(text)
+
+    events = events_in(door.transcript)
+    winner = audit(events, [typed, theirs])
+    assert ("=== You win!" if winner == HUMAN else "=== The computer wins") in text
+    for row, event in zip(rows[1:-2], [event for event in events if event.kind != "repair"], strict=True):
+        mover = "you" if event.side == HUMAN else "computer"
+        assert (f". {mover}: {event.move}" if event.kind == "rule" else f" {mover} guessed {event.move}:") in row
+    return "".join(keys)
 
 
-for seed in range(int(sys.argv[1]) if len(sys.argv) > 1 else 12):
-    print(play(seed))
+# With the larger budget, duels last until the strangest rules are open.
+count = int(sys.argv[1]) if len(sys.argv) > 1 else 12
+keypads = {play(seed, 6) for seed in range(count)} | {play(count + seed, 15) for seed in range(count)}
+assert count < 12 or len(keypads) == 6, "a clubhouse wasn't visited"
