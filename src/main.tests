@@ -82,6 +82,21 @@ test "questions are answered, and leaving shows the histories" with scenarios {
   )
 }
 
+test "the suspects that are listed are the computer's, and not the player's" with scenarios {
+  expect_duel(
+    ["glub7", "guess bulbo7", "suspects"],
+    ["Hot!", "glub7   6 edits left, hiding among 333,000", "is one of 52 words, such as"],
+  )
+}
+
+test "a player can leave before choosing a password" with scenarios {
+  scenarios.run(main, autostart: false, () => {
+    run = run_command("", input: each("", "quit\nglub7\n"))
+    expect run.exit_code == 0 and run.stderr == ""
+    expect run.stdout.ends_with("Invent a nonsense password of 4 to 6 of these keys.\n")
+  })
+}
+
 test "a negative budget is refused" with scenarios {
   scenarios.run(main, autostart: false, () => { expect run_command("--edits -1").exit_code == 2 })
 }
