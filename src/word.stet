@@ -77,9 +77,9 @@ pub fn Word.distance_to(self, other: Word) -> Int {
   from = @keys()
   to = other.keys()
 
-  // row[j] is the distance from the keys that are done to the first j keys of the other word.
   var row: [Int; max_length + 1] = [0, 1, 2, 3, 4, 5, 6]
   for i, key in from {
+    // row[k] is the distance from the keys that are done to the first k keys of the other word.
     invariant every k in 0..=to.size { row[k] == levenshtein(from, to, i, k) }
 
     var diagonal = row[0]
