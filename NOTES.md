@@ -13,6 +13,7 @@
 4. The computer chooses its rules and guesses without reading my password.
 5. I only lose if my password was really guessed, or if there's really no repair that I can afford.
 6. The ending shows every password that each of us had, in order.
+7. What the doorkeeper announces is true: whether a rule broke a password, what a repair cost, and how warm a guess was.
 
 ## Other rules that a player would notice
 - You move first. A round is your turn and then the computer's, and a repair doesn't use up a turn.

@@ -35,20 +35,33 @@ It ends with both words' histories:
 
 ## What's proved
 
-- A rule is accepted only if its author's current password obeys it.
+- A rule is accepted exactly when its author's current password obeys it, its kind is open, and it shuts out some word that's still allowed.
 - A repair is accepted exactly when it obeys every standing rule and fits the budget. It costs exactly its edit distance, and nothing else costs edits.
 - You lose on edits exactly when a rule breaks your password and no repair is affordable. A guess wins exactly when it's the rival's current password.
+- The referee announces each move, and tells the truth about whether a rule broke a password, what a repair cost and how warm a guess was.
 - The referee's history of a password has every version of it, in order.
-- The computer's moves are chosen from its view of the game. That view is the same whatever your password is, given the same rules, score and lists of suspects.
+- The computer doesn't read your password. Take two duels with the same seed and budget, in which you have any two passwords and make any moves. The computer makes the same moves in both, until the referee announces different things or one duel ends. That covers its lists of suspects and its random numbers.
+- The computer's repairs are the cheapest there are, and it only tries rules that are open and that its own password obeys.
 
-The compiler also enforces that the computer's modules can't ask the referee for a password, and that the lists of suspects are made by a module that can't either. They come from the referee's announcements.
+These proofs stop at the referee and the computer:
+- They take "obeys" and "open" from the code, so what a rule means and when it opens are only tested.
+- They're about moves and announcements as values. Reading a line as a move, and putting an announcement into words, are only tested.
+- They're about calls that return, and don't rule out a crash.
+- The proof about your password starts from the seed that main passes on, which is `--seed` or else a random one.
+
+The compiler also enforces that the computer's modules can't ask the referee for a password, and that only src/bout.stet can play a move or ask the computer for one.
+
+## What's checked at run time
+
+The program would crash rather than go on if a move came at the wrong stage of a turn, or if a password that isn't on the keypad reached the referee. It would also crash if the referee refused a move of the computer's. That its rules are never redundant is only tested.
 
 ## What's only tested
 
-- What each rule means, and that it's read and worded correctly.
-- That the computer makes legal moves and cheapest repairs, and picks rules that hurt. The referee checks its moves at run time, as it does yours.
-- That a password is always among its suspects.
-- All that's printed, including the hints and the ending's table. test/duels.py plays whole duels against the built program and audits their endings.
+- What each rule means, against a model at every clubhouse, and the kind and values of all 36 keys.
+- How each kind of rule is read and worded, and the round in which it opens.
+- That the computer picks rules that hurt, and that a duel ends.
+- That a password is always among its suspects, and that those are just the words that NOTES.md says.
+- All that's printed, including the announcements' words, the hints and the ending's table. test/duels.py plays whole duels against the built program at every clubhouse, and test/referee.py, which shares no code with it, checks each announcement against both histories.
 
 ## The code
 
@@ -59,4 +72,5 @@ The compiler also enforces that the computer's modules can't ask the referee for
 | secret, duel | the budget, the histories and the referee |
 | reach, suspects, view, game | what each player can know |
 | appraisal, computer, hints | weighing moves, for the computer and for you |
+| bout | a game against the computer, and the proof that it plays blind |
 | command, narration, refusals, ending, session, main | the terminal |
