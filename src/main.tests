@@ -100,3 +100,12 @@ test "a player can leave before choosing a password" with scenarios {
 test "a negative budget is refused" with scenarios {
   scenarios.run(main, autostart: false, () => { expect run_command("--edits -1").exit_code == 2 })
 }
+
+test "a hint doesn't overstate what a rule about length would break" with scenarios {
+  scenarios.run(main, autostart: false, () => {
+    // Fewer than one suspect in ten has five keys.
+    run = run_command("--seed 2", input: "zzzz88\nguess aaaa\nhint")
+    expect run.stdout.contains("% of suspects")
+    expect run.stdout.lines().filter(line => line.contains("not length 5")) == []
+  })
+}
