@@ -1,6 +1,7 @@
 import ./duel { Duel }
 import ./game { Game }
-import ./helpers { small_keypad, spelled, typed }
+import ./helpers { any_of, small_keypad, spelled, typed, wild_move }
+import ./keypad { Keypad }
 
 test "every rule that's suggested has bite, and the referee accepts it" (seed: u32) {
   var rng = random.new(seed)
@@ -14,6 +15,35 @@ test "every rule that's suggested has bite, and the referee accepts it" (seed: u
     expect estimates.cut('%').0.trim().to_int() is some(percent) and percent >= 25
     var trial = copy game
     _ = trial.play(:impose(typed(rule)))
+  }
+}
+
+// Plays the row's rule, and compares its two figures with what comes of that.
+fn expect_true_figures(row: Str, game: Game) {
+  (name, some(figures)) = row.trim().cut_text("  ") else panic("a row has columns")
+  [percent, "of", "suspects", cover] = figures.words().list() else panic("a row has two figures")
+  suspects = game.view(:human).suspects.size
+
+  (next, event) = game.after(:impose(typed(name))) else panic("the referee refused a hint")
+  left = next.view(:human).suspects.size
+  broken = if event is :ruled(_, _, true) { left } else { suspects - left }
+  expect percent.trim_suffix("%").to_int() is some(shown)
+    and (shown * suspects - 100 * broken).abs() * 2 <= suspects
+  expect cover == next.view(:human).cover.size.with_commas()
+}
+
+test "wherever a duel stands, a hint's figures are what its rule would really do" (seed: u32) {
+  var rng = random.new(seed)
+  keypad = Keypad("al7")
+  words = keypad.passwords()
+  var game = Game(Duel(keypad, any_of(words, edit rng), any_of(words, edit rng), 30))
+  round = rng.between(1, 6)
+  while game.duel.winner() is none and (game.duel.round < round or game.duel.stage != :moving) {
+    _ = game.play(wild_move(game.view(game.duel.turn), edit rng)) catch _ { continue }
+  }
+
+  if game.duel.winner() is none {
+    for row in hint(game.view(:human), edit rng).lines()[1..] { expect_true_figures(row, game) }
   }
 }
 
