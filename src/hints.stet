@@ -1,11 +1,13 @@
 // Help for the player, worked out from their own view as the computer's moves are from its view.
 import random { Rng }
-import ./appraisal { Appraisal, appraise_rules }
+import ./appraisal { appraise_rules }
 import ./narration { edits }
+import ./rule { Rule }
 import ./view { View }
 import ./word { Word }
 import ./wording { Form, form_of, shorthand }
 
+const min_bite = 0.25
 const ideas_shown = 6
 const repairs_shown = 4
 const suspects_shown = 45
@@ -20,17 +22,26 @@ fn repair_ideas(view: View, edit rng: Rng) -> Text {
   "For {edits(cheapest.cost)}, you could have:\n{grid(rng.sample(cheapest.words, repairs_shown))}"
 }
 
-// These are a mixed bag, and not the best, so that the choice is still the player's.
-fn rule_ideas(view: View, edit rng: Rng) -> Text {
-  var appraisals = appraise_rules(view, edit rng), by_form = Map<Form, Appraisal>()
-  if appraisals.any(has_bite) { appraisals.retain(has_bite) }
-  rng.shuffle(edit appraisals)
-  for appraisal in appraisals { by_form[form_of(appraisal.rule.demand)] = appraisal }
-  if by_form.is_empty() { return "No rule of yours looks likely to hurt. Try a guess." }
+// An appraisal comes from samples that favor short words, so the player's figures are counted.
+type Idea { rule: Rule, share_broken: F64, cover_left: Int }
 
-  var text = idea_row("You could type", "It breaks about", "You'd hide among about")
-  for idea in rng.sample(by_form.values(), ideas_shown).sorted_by(shown => shown.hit_chance) {
-    percent = (100.0 * idea.hit_chance).to_fixed(0)
+fn Idea.new(rule: Rule, view: View) -> Idea {
+  broken = view.suspects.count(word => not rule.allows(word))
+  Idea {
+    rule,
+    share_broken: F64(broken) / F64(view.suspects.size),
+    cover_left: view.cover.count(word => rule.allows(word)),
+  }
+}
+
+fn rule_ideas(view: View, edit rng: Rng) -> Text {
+  var ideas = shortlist(view, edit rng).map(rule => Idea(rule, view))
+  drop_duds(edit ideas, idea => idea.share_broken)
+  if ideas.is_empty() { return "No rule of yours looks likely to hurt. Try a guess." }
+
+  var text = idea_row("You could type", "It breaks about", "You'd hide among")
+  for idea in rng.sample(ideas, ideas_shown).sorted_by(shown => shown.share_broken) {
+    percent = (100.0 * idea.share_broken).to_fixed(0)
     text += "\n"
       + idea_row(shorthand(idea.rule), "{percent}% of suspects", idea.cover_left.with_commas())
   }
@@ -38,7 +49,20 @@ fn rule_ideas(view: View, edit rng: Rng) -> Text {
   text
 }
 
-fn has_bite(appraisal: Appraisal) -> Bool { appraisal.hit_chance >= 0.25 }
+// At most one rule of each form. They're a mixed bag, and not the best, so that the choice is still
+// the player's.
+fn shortlist(view: View, edit rng: Rng) -> List<Rule> {
+  var appraisals = appraise_rules(view, edit rng), by_form = Map<Form, Rule>()
+  drop_duds(edit appraisals, appraisal => appraisal.hit_chance)
+  rng.shuffle(edit appraisals)
+  for appraisal in appraisals { by_form[form_of(appraisal.rule.demand)] = appraisal.rule }
+  by_form.values()
+}
+
+// Drops the rules that break few suspects, unless they all do.
+fn drop_duds<T>(edit rules: List<T>, bite: fn(T) -> F64) {
+  if rules.any(rule => bite(rule) >= min_bite) { rules.retain(rule => bite(rule) >= min_bite) }
+}
 
 fn idea_row(rule: Str, harm: Str, cover: Str) -> Text {
   "  {rule.pad_end(25)}{harm.pad_end(20)}{cover}"
