@@ -109,3 +109,7 @@ test "a hint doesn't overstate what a rule about length would break" with scenar
     expect run.stdout.lines().filter(line => line.contains("not length 5")) == []
   })
 }
+
+test "the options for a replay include the budget" with scenarios {
+  expect_duel(["glub7", "contain g"], ["You win!", "To replay", "--edits 0"], options: "--edits 0")
+}
