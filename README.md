@@ -5,7 +5,7 @@ A word duel against the computer, for a seat in a make-believe clubhouse. You ea
     stet build
     tmp/main
 
-`--edits N` sets the budget: a small one makes a brawl, and a large one a guessing game. `--seed N` repeats a duel. To see a short one:
+`--edits N` sets the budget: a small one makes a brawl, and a large one a guessing game. `--seed N`, with the same budget, repeats a duel. To see a short one:
 
     printf '%s\n' glub7 'contain g' 'end digit' gluba7 'guess bulgo4' | tmp/main --seed 2
 

@@ -114,17 +114,12 @@ test "the options for a replay include the budget" with scenarios {
   expect_duel(["glub7", "contain g"], ["You win!", "To replay", "--edits 0"], options: "--edits 0")
 }
 
-fn replay_options(output: Str) -> Text {
-  "--seed" + (output.cut_text("--seed").1 else panic("a duel ends with its seed")).trim_chars(
-    ascii_set(".\n")
-  )
-}
-
 test "however a duel was started, the options that it ends with replay all of it" with scenarios {
   scenarios.run(main, autostart: false, () => {
     // One of the first two lines is a password at any door.
     input = "oooo\naaaa\nstart vowel\nhint\nsuspects"
     first = run_command("{each("", "--seed -5")} {each("", "--edits 15")}", input)
-    expect run_command(replay_options(first.stdout), input) == first
+    options = first.stdout.lines().last() else panic("a duel has an ending")
+    expect run_command(options, input) == first
   })
 }

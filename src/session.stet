@@ -38,7 +38,8 @@ pub fn run(seed: Int, budget: Size) {
   var session = Session { club, bout, hint_rng: random.stream(seed, 1) }
   session.play_duel()
   Console.print(ending(session.bout.game.duel, club))
-  Console.print("\nTo replay this duel, or to set it for a friend, use --seed {seed}.")
+  Console.print("\nTo replay this duel, or to set it for a friend, use:")
+  Console.print("  --seed {seed} --edits {budget}")
 }
 
 // Returns the next line that isn't blank, in lower case, or none if the input has ended.
