@@ -123,3 +123,7 @@ test "however a duel was started, the options that it ends with replay all of it
     expect run_command(options, input) == first
   })
 }
+
+test "a player can read how to play before choosing a password" with scenarios {
+  expect_duel(["help", "glub7"], ["On your turn", "=== Round 1", "glub7"])
+}
