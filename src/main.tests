@@ -1,5 +1,6 @@
 // These tests run the real main on a simulated machine.
 import server/scenarios { run_command }
+import ./narration
 
 // Plays at the Order of the Damp Sock, where the computer starts with bulbo4, and expects these
 // pieces of the output in this order.
@@ -126,4 +127,18 @@ test "however a duel was started, the options that it ends with replay all of it
 
 test "a player can read how to play before choosing a password" with scenarios {
   expect_duel(["help", "glub7"], ["On your turn", "=== Round 1", "glub7"])
+}
+
+test "at every prompt, help is answered, and the duel goes on from where it was" with scenarios {
+  scenarios.run(main, autostart: false, () => {
+    // These answer the prompts for a password, a move and a repair.
+    lines = ["glub7", "contain g", "end digit", "gluba7"]
+    at = each(0..lines.size)
+    plain = run_command("--seed 2", input: lines.join("\n")).stdout
+    asked = run_command("--seed 2", input: (lines[..at] + ["help"] + lines[at..]).join("\n")).stdout
+
+    (before, _) = asked.cut_text(narration.help)
+    prompt = before.lines().last() else panic("a duel starts with a welcome")
+    expect asked == "{before}{narration.help}\n\n{prompt}\n{plain.trim_prefix(before)}"
+  })
 }
