@@ -22,9 +22,12 @@ pub fn welcome(club: Clubhouse, budget: Int) -> Text {
 
     {keypad_line(club.keypad())}
 
-    Invent a nonsense password of {min_length} to {max_length} of these keys.
+    {password_prompt}
     """
 }
+
+pub const password_prompt =
+  "Invent a nonsense password of {min_length} to {max_length} of these keys."
 
 pub const help = """
   On your turn, type one of these:

@@ -52,6 +52,11 @@ fn next_line() -> Text? {
 
 fn ask_for_password(club: Clubhouse) -> Word? {
   while next_line() is some(line) and line != "quit" {
+    if line == "help" {
+      Console.print("{narration.help}\n\n{narration.password_prompt}")
+      continue
+    }
+
     return club.keypad().spell(line) catch mistake {
       Console.print(refusals.misspelling(mistake, club.keypad()))
       continue
