@@ -37,6 +37,14 @@ test "it guesses when there's one suspect left" {
   expect choose_move(view_of(book, "ball", suspects), edit rng) == :guess(spelled("abba"))
 }
 
+test "it takes a certain win, however dear a repair it could force" {
+  book = Rulebook(small_keypad)
+  var rng = random.new(each(0..5))
+  suspects = [spelled("777777")]
+  view = View { ..view_of(book, "ball", suspects), rival_edits_left: 6 }
+  expect choose_move(view, edit rng) == :guess(spelled("777777"))
+}
+
 type Budget = Int where 0 <= it <= 30
 
 test "the referee accepts all its moves, and a duel with itself ends" (seed: u32, budget: Budget) {
