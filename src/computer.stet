@@ -34,6 +34,17 @@ pub fn choose_move(view: View, edit rng: Rng) -> Move uses nothing {
     :guess(_) => true
   }
 
+  // Once it knows the rival's password, its move wins.
+  claim if view.suspects is [known] {
+    match result {
+      :guess(word) => word == known
+      :impose(rule) => every word in view.book.allowed {
+        not rule.allows(word) or edit_distance(known, word) > view.rival_edits_left
+      }
+      :repair(_) => true
+    }
+  }
+
   if view.must_repair { return :repair(choose_repair(view, edit rng)) }
 
   (guess, guess_score) = best_guess(view.suspects, edit rng)
