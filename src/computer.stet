@@ -46,6 +46,7 @@ pub fn choose_move(view: View, edit rng: Rng) -> Move uses nothing {
   }
 
   if view.must_repair { return :repair(choose_repair(view, edit rng)) }
+  if view.suspects is [only] { return :guess(only) }
 
   (guess, guess_score) = best_guess(view.suspects, edit rng)
   var scored = List<(Rule, F64)>()
