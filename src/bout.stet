@@ -34,6 +34,7 @@ pub fn Bout.new(opening: Opening, password: Word, budget: Size) -> Bout {
 
 pub fn Bout.play_human(edit self, move: Move) -> Event {
   require @game.duel.turn == :human
+  claim succeeds == (old @game).permits(move)
   claim if succeeds {
     (old @game).after(move) == (@game, result)
   } else {

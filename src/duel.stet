@@ -2,7 +2,7 @@
 import ./keypad { Keypad }
 import ./rule { Rule }
 import ./rulebook { Rulebook, obeys_all }
-import ./secret { Repair, Secret }
+import ./secret { Repair, Secret, TooCostly }
 import ./word { Word, edit_distance, only_the_same_word_is_free }
 import ./wording { form_of }
 
@@ -73,7 +73,7 @@ pub type Duel {
   // Nothing but a repair changes a password, a history or a budget.
   claim every method except [repair] { @has_secrets_of(old self) }
 
-spec fn is_affordable_repair(word: Word, secret: Secret, book: Rulebook) -> Bool {
+pub spec fn is_affordable_repair(word: Word, secret: Secret, book: Rulebook) -> Bool {
   book.keypad.accepts(word)
     and obeys_all(word, book.rules)
     and edit_distance(secret.password, word) <= secret.edits_left
@@ -133,6 +133,11 @@ pub fn Duel.impose(edit self, rule: Rule) {
     @events == old @events + [:ruled(old @turn, rule, not rule.allows(@secret(@turn).password))]
   }
 
+  // The reason for a refusal is true.
+  claim if fails RuleRefusal.too_early { not is_open(rule, @round) }
+  claim if fails RuleRefusal.disobeyed { not rule.allows(@secret(@turn).password) }
+  claim if fails RuleRefusal.redundant { not @book.is_narrowed_by(rule) }
+
   if not is_open(rule, @round) { fail RuleRefusal.too_early }
   if not rule.allows(@active.password) { fail RuleRefusal.disobeyed }
   if not @book.is_narrowed_by(rule) { fail RuleRefusal.redundant }
@@ -182,6 +187,13 @@ pub fn Duel.repair(edit self, word: Word) {
 
   // The repair is announced, with its true cost.
   claim if succeeds { @events == old @events + [:repaired(@turn, price)] }
+
+  // The reason for a refusal is true.
+  claim if fails BrokenRule { number } {
+    1 <= number <= @book.rules.size and not @book.rules[number - 1].allows(word)
+  }
+
+  claim if fails TooCostly { cost: quoted } { quoted == price and price > before.edits_left }
 
   claim @turn == old @turn and @round == old @round
   claim @book == old @book and @waiting == old @waiting

@@ -1,5 +1,5 @@
 // A duel, with what each player has learned from it.
-import ./duel { Duel, Event, Side }
+import ./duel { Duel, Event, Side, is_affordable_repair, is_open }
 import ./keypad { Keypad }
 import ./suspects { Suspects }
 import ./view { Move, View }
@@ -19,8 +19,21 @@ pub fn Game.new(take duel: Duel) -> Game {
   Game { duel, suspects }
 }
 
+// Whether the side whose turn it is may make this move, if it's of the kind that's due.
+pub spec fn Game.permits(self, move: Move) -> Bool {
+  secret = @duel.secret(@duel.turn)
+  match move {
+    :impose(rule) => rule.allows(secret.password)
+      and is_open(rule, @duel.round)
+      and @duel.book.is_narrowed_by(rule)
+    :repair(word) => is_affordable_repair(word, secret, @duel.book)
+    :guess(_) => true
+  }
+}
+
 // Makes a move for the side whose turn it is, and returns the referee's announcement.
 pub fn Game.play(edit self, move: Move) -> Event {
+  claim succeeds == (old self).permits(move)
   claim if succeeds { @duel.events == old @duel.events + [result] } else { self == old self }
 
   // The referee judges the very move that was made.
