@@ -26,16 +26,21 @@ pub fn appraise_rules(view: View, edit rng: Rng) -> List<Appraisal> {
     appraisal.rule.allows(view.password) and is_open(appraisal.rule, view.round)
   }
 
-  victims = draw_suspects(view.suspects, victim_count, edit rng)
-    .map(word => Victim(word, view.book.allowed))
+  claim every appraisal in result {
+    any word in view.suspects { not appraisal.rule.allows(word) }
+  }
+
+  drawn = draw_suspects(view.suspects, victim_count, edit rng)
+  victims = drawn.map(word => Victim(word, view.book.allowed))
   crowd = rng.sample(view.cover, crowd_count)
   rules_obeyed_by(view.password, view.book.keypad)
-    .filter(rule => is_open(rule, view.round))
+    .filter(rule => is_open(rule, view.round) and drawn.any(word => not rule.allows(word)))
     .map(rule => appraise(rule, victims, crowd, view))
-    .filter(appraisal => appraisal.hit_chance > 0.0)
 }
 
 fn appraise(rule: Rule, victims: [Victim], crowd: [Word], view: View) -> Appraisal {
+  claim result.rule == rule
+
   costs = victims.map(victim => victim.repair_cost(rule))
   Appraisal {
     rule,
@@ -66,6 +71,8 @@ fn Victim.repair_cost(self, rule: Rule) -> Int {
 
 // Nine words in ten have six keys, but far fewer real passwords do, so this favors the short ones.
 pub fn draw_suspects(suspects: [Word], count: Size, edit rng: Rng) -> List<Word> {
+  claim every word in result { suspects.has(word) }
+
   by_length = suspects.chunks_by(word => word.length)
   weights = by_length.map(words => F64(words.size) * 0.2.powi(words[0].length))
   List.filled_by(count, _ => {

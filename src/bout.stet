@@ -6,7 +6,7 @@ import ./computer
 import ./duel { Duel, Event, Side }
 import ./game { Game, games_stay_alike, view_hides_rival_password }
 import ./view { Move, View }
-import ./word { Word }
+import ./word { Word, edit_distance }
 
 // What the seed settles before the player has a password.
 pub type Opening { pub readonly club: Clubhouse, computer_password: Word, rng: Rng }
@@ -57,6 +57,17 @@ pub fn Bout.play_computer(edit self) -> (Move, Event) {
 
   // The move that's reported is the one that's played.
   claim (old @game).after(result.0) == (@game, result.1)
+
+  // It only tries a move that the referee will accept.
+  claim before Game.play(game, tried) { game.permits(tried) }
+
+  // Its repair is the cheapest for the password that the referee holds.
+  spec password = (old @game).duel.secret(:computer).password
+  claim if result.0 is :repair(word) {
+    every other in (old @game).duel.book.allowed {
+      edit_distance(password, word) <= edit_distance(password, other)
+    }
+  }
 
   (move, rng) = decide(@game.view(:computer), @rng)
   @rng = rng

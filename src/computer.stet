@@ -24,13 +24,15 @@ const witness_count = 300
 pub fn choose_move(view: View, edit rng: Rng) -> Move uses nothing {
   claim (result is :repair(_)) == view.must_repair
 
-  // No allowed word is cheaper than its repair, and it only tries a rule that's open and that its
-  // own password obeys.
+  // No allowed word is cheaper than its repair, and it only tries a rule that's open, that its
+  // own password obeys, and that some suspect breaks.
   claim match result {
     :repair(word) => view.book.allowed.has(word) and every other in view.book.allowed {
       edit_distance(view.password, word) <= edit_distance(view.password, other)
     }
-    :impose(rule) => rule.allows(view.password) and is_open(rule, view.round)
+    :impose(rule) => rule.allows(view.password)
+      and is_open(rule, view.round)
+      and any word in view.suspects { not rule.allows(word) }
     :guess(_) => true
   }
 
@@ -52,6 +54,9 @@ pub fn choose_move(view: View, edit rng: Rng) -> Move uses nothing {
   var scored = List<(Rule, F64)>()
   for appraisal in appraise_rules(view, edit rng) {
     invariant every (rule, _) in scored { rule.allows(view.password) and is_open(rule, view.round) }
+    invariant every (rule, _) in scored {
+      any word in view.suspects { not rule.allows(word) }
+    }
 
     scored.push((appraisal.rule, score_rule(appraisal, view) + whim * rng.float()))
   }

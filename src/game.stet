@@ -13,6 +13,12 @@ pub type Game { pub readonly duel: Duel, suspects: Suspects }
         and @duel.events == old @duel.events + [event]
         and @suspects == (old @suspects).after(event, @duel.book))
   }
+  // Every suspect obeys the standing rules, unless its side's password has just been broken.
+  claim every side: Side {
+    if side != @duel.turn or @duel.stage == :moving {
+      every word in @suspects.for_side(side) { @duel.book.allowed.has(word) }
+    }
+  }
 
 pub fn Game.new(take duel: Duel) -> Game {
   suspects = Suspects(duel.book)
