@@ -6,6 +6,7 @@ limits src/main.stet
   only src/main, src/session may use ports
   // Apart from the referee, only the players' views and the last screen read a password.
   only src/duel, src/game, src/ending may use src/duel.Duel.secret
+  only src/game, src/bout may use src/game.Game.view
   only src/session may use src/ending.ending
   // Moves are only chosen and played in a bout, which is proved to keep the computer blind.
   only src/bout may use src/computer.choose_move, src/game.Game.play

@@ -32,6 +32,12 @@ pub fn Bout.new(opening: Opening, password: Word, budget: Size) -> Bout {
   Bout { game: Game(duel), rng: opening.rng }
 }
 
+pub fn Bout.human_view(self) -> View {
+  claim result.password == @game.duel.secret(:human).password
+
+  @game.view(:human)
+}
+
 pub fn Bout.play_human(edit self, move: Move) -> Event {
   require @game.duel.turn == :human
   claim succeeds == (old @game).permits(move)

@@ -69,7 +69,7 @@ fn ask_for_password(club: Clubhouse) -> Word? {
 // Returns when someone has won, or the player has left.
 fn Session.play_duel(edit self) {
   keypad = @club.keypad()
-  Console.print(narration.board(@bout.game.view(:human)))
+  Console.print(narration.board(@bout.human_view()))
   @invite_move()
   while @bout.game.duel.winner() is none and next_line() is some(line) {
     command = parse_command(line, keypad, @bout.game.duel.stage == :repairing) catch failure {
@@ -92,7 +92,7 @@ fn Session.play_duel(edit self) {
 
 fn Session.play_human(edit self, move: Move) {
   event = @bout.play_human(move) catch failure {
-    view = @bout.game.view(:human)
+    view = @bout.human_view()
     Console.print(match failure {
       RuleRefusal(refusal) => refusals.rule_refusal(refusal, view)
       BrokenRule(broken) => refusals.broken_rule(broken, view)
@@ -115,11 +115,11 @@ fn Session.play_computer(edit self) {
     )
   }
 
-  if @bout.game.duel.winner() is none { Console.print(narration.board(@bout.game.view(:human))) }
+  if @bout.game.duel.winner() is none { Console.print(narration.board(@bout.human_view())) }
 }
 
 fn Session.invite_move(self) {
-  view = @bout.game.view(:human)
+  view = @bout.human_view()
   if not view.must_repair and narration.menu_news(view.round) is some(news) {
     Console.print("\n{news}")
   }
@@ -128,7 +128,7 @@ fn Session.invite_move(self) {
 }
 
 fn Session.answer(edit self, question: Question) {
-  view = @bout.game.view(:human)
+  view = @bout.human_view()
   Console.print(match question {
     :help => narration.help
     :menu => narration.menu(view.round)
