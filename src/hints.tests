@@ -61,3 +61,10 @@ test "a short lineup is shown whole, and a long one is sampled" {
   lines = lineup(small_keypad.passwords(), edit rng)
   expect lines.contains("one of 5,376 words") and lines.lines().size == 6
 }
+
+test "a lineup that's called whole leaves no suspect out" {
+  var rng = random.new(1)
+  suspects = copy small_keypad.passwords()[..each(2, 44, 45)]
+  (_, some(shown)) = lineup(suspects, edit rng).cut_text("these:") else panic("it's a short lineup")
+  expect shown.words().list().join(" ") == suspects.map(word => "{word}").sorted().join(" ")
+}

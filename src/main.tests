@@ -142,3 +142,10 @@ test "at every prompt, help is answered, and the duel goes on from where it was"
     expect asked == "{before}{narration.help}\n\n{prompt}\n{plain.trim_prefix(before)}"
   })
 }
+
+test "without a seed, each duel gets its own" with scenarios {
+  scenarios.run(main, autostart: false, () => {
+    input = "oooo\naaaa"
+    expect run_command("", input).stdout != run_command("", input).stdout
+  })
+}
