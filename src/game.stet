@@ -13,6 +13,8 @@ pub type Game { pub readonly duel: Duel, suspects: Suspects }
         and @duel.events == old @duel.events + [event]
         and @suspects == (old @suspects).after(event, @duel.book))
   }
+  // Each password is among its suspects.
+  claim every side: Side { @suspects.for_side(side).has(@duel.secret(side).password) }
   // Every suspect obeys the standing rules, unless its side's password has just been broken.
   claim every side: Side {
     if side != @duel.turn or @duel.stage == :moving {
@@ -21,6 +23,8 @@ pub type Game { pub readonly duel: Duel, suspects: Suspects }
   }
 
 pub fn Game.new(take duel: Duel) -> Game {
+  proved require duel.stage == :moving
+
   suspects = Suspects(duel.book)
   Game { duel, suspects }
 }

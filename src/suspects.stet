@@ -2,7 +2,7 @@
 import ./duel { Event, Side, warmth_at }
 import ./reach { Reach }
 import ./rulebook { Rulebook }
-import ./word { Word }
+import ./word { Word, edit_distance }
 
 // For each side, the words that could be its password.
 pub type Suspects { human: List<Word>, computer: List<Word> }
@@ -17,6 +17,17 @@ pub fn Suspects.for_side(self, side: Side) -> edit List<Word> {
 
 // `book` is the rulebook as it stands just after the event.
 pub fn Suspects.hear(edit self, event: Event, book: Rulebook) {
+  // Any allowed word that a repair could have made of a suspect is a suspect.
+  claim if event is :repaired(owner, cost) {
+    every was in (old self).for_side(owner) {
+      every word in book.allowed {
+        if book.keypad.accepts(was) and edit_distance(was, word) == cost {
+          @for_side(owner).has(word)
+        }
+      }
+    }
+  }
+
   match event {
     :ruled(author, rule, broke_password) => {
       @for_side(author).retain(word => rule.allows(word))

@@ -58,7 +58,7 @@ pub spec fn edit_distance(from: Word, to: Word) -> Int {
 }
 
 // The textbook definition, for the first i keys of a and the first j of b.
-spec fn levenshtein(a: [u8], b: [u8], i: Int, j: Int) -> Int {
+pub spec fn levenshtein(a: [u8], b: [u8], i: Int, j: Int) -> Int {
   claim if i >= 0 and j >= 0 { 0 <= result <= max(i, j) }
   decreases max(i, 0) + max(j, 0)
 
