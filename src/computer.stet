@@ -54,9 +54,6 @@ pub fn choose_move(view: View, edit rng: Rng) -> Move uses nothing {
   var scored = List<(Rule, F64)>()
   for appraisal in appraise_rules(view, edit rng) {
     invariant every (rule, _) in scored { rule.allows(view.password) and is_open(rule, view.round) }
-    invariant every (rule, _) in scored {
-      any word in view.suspects { not rule.allows(word) }
-    }
 
     scored.push((appraisal.rule, score_rule(appraisal, view) + whim * rng.float()))
   }

@@ -12,8 +12,9 @@ part proofs/reach
 pub type Reach { pub readonly keypad: Keypad, is_reached: List<List<Bool>> }
 
 pub fn Reach.new(keypad: Keypad, starts: [Word], edits: Int) -> Reach {
-  // No password that's near enough is missed.
   claim result.keypad == keypad
+
+  // No password that's near enough is missed.
   claim every start in starts {
     every word: Word {
       if keypad.accepts(start) and keypad.accepts(word) and edit_distance(start, word) <= edits {
@@ -26,14 +27,12 @@ pub fn Reach.new(keypad: Keypad, starts: [Word], edits: Int) -> Reach {
     List.filled_by(max_length + 1, length => List.filled(keypad.keys.size.pow(length), false))
   var reach = Reach { keypad, is_reached }
   for at, word in starts {
-    invariant reach.keypad == keypad
     invariant every start in starts[..at] { reach.holds(start) }
 
     reach.is_reached[word.length][number_of(word, keypad)] = true
   }
 
   for done in 0..edits {
-    invariant reach.keypad == keypad
     invariant every start in starts {
       every word: Word {
         if keypad.accepts(start) and keypad.accepts(word) and edit_distance(start, word) <= edits {
@@ -62,6 +61,10 @@ pub fn Reach.new(keypad: Keypad, starts: [Word], edits: Int) -> Reach {
   reach
 }
 
+pub spec fn Reach.holds(self, word: Word) -> Bool {
+  @is_marked(word.length, numbered(word.keys(), @keypad))
+}
+
 pub fn Reach.has(self, word: Word) -> Bool {
   claim result == @holds(word)
 
@@ -72,9 +75,7 @@ fn number_of(word: Word, keypad: Keypad) -> Int {
   claim result == numbered(word.keys(), keypad)
 
   var number = 0
-  for at, key in word.keys() {
-    invariant number == numbered(word.keys()[..at], keypad)
-
+  for key in word.keys() {
     digit = keypad.keys.find(key) else panic("a password has only the keypad's keys")
     number = number * keypad.keys.size + digit
   }
@@ -90,14 +91,8 @@ fn Reach.spread(edit self) {
   was_reached = copy @is_reached
   for length in min_length..=max_length {
     invariant @keeps(old self)
-    invariant every done in min_length..length {
-      every other: Int {
-        if (old self).is_marked(done, other) { @has_neighbors(done, other) }
-      }
-    }
 
     for number, is_start in was_reached[length] {
-      invariant @keeps(old self)
       invariant every done in min_length..=length {
         every other: Int {
           if (old self).is_marked(done, other) and (done < length or other < number) {
@@ -120,7 +115,6 @@ fn Reach.mark_neighbors(edit self, length: Int, number: Int) {
   var place = 1
   for tail_length in 0..=length {
     invariant @keeps(old self) and place == place_value(base, tail_length)
-    invariant every done in 0..tail_length { @has_edits_at(length, number, done) }
 
     spec before = self
 
@@ -132,7 +126,6 @@ fn Reach.mark_neighbors(edit self, length: Int, number: Int) {
       if length > min_length { @is_reached[length - 1][head / base * place + tail] = true }
     }
 
-    prove @keeps(before)
     prove @has_edits_at(length, number, tail_length)
     proof neighbors_are_kept(before, self)
     place *= base

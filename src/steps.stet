@@ -80,13 +80,10 @@ proof fn first_step_helps(a: [u8], b: [u8], i: Int, j: Int, may_shrink: Bool) {
 
   decreases i + j
 
+  if i == 0 or j == 0 { return }
   next = step.applied_to(a)
   distance = levenshtein(a, b, i, j)
-  if i == 0 {
-    prove next.get(0) == b.get(j - 1)
-  } else if j == 0 {
-    prove step == :delete(i)
-  } else if distance == levenshtein(a, b, i - 1, j) + 1 {
+  if distance == levenshtein(a, b, i - 1, j) + 1 {
     if may_shrink {
       only_the_prefix_counts(a, next, b, i - 1, j)
     } else {
@@ -95,14 +92,12 @@ proof fn first_step_helps(a: [u8], b: [u8], i: Int, j: Int, may_shrink: Bool) {
     }
   } else if distance == levenshtein(a, b, i, j - 1) + 1 {
     if may_shrink {
-      lengths_have_to_match(a, b, i, j - 1)
       first_step_helps(a, b, i, j - 1, may_shrink)
     } else {
       only_the_prefix_counts(a, next, b, i, j - 1)
     }
   } else if a[i - 1] == b[j - 1] {
     first_step_helps(a, b, i - 1, j - 1, may_shrink)
-    prove next.get(i - 1 + step.growth()) == a.get(i - 1)
   } else {
     only_the_prefix_counts(a, next, b, i - 1, j - 1)
   }

@@ -19,10 +19,7 @@ spec fn Reach.is_marked(self, length: Int, number: Int) -> Bool {
     and @is_reached[length][number]
 }
 
-pub spec fn Reach.holds(self, word: Word) -> Bool {
-  @is_marked(word.length, numbered(word.keys(), @keypad))
-}
-
+// Whether a password that has been reached is within this many edits of the word.
 spec fn Reach.is_near(self, word: Word, edits: Int) -> Bool {
   any held: Word {
     @keypad.accepts(held) and @holds(held) and edit_distance(held, word) <= edits
@@ -53,6 +50,7 @@ spec fn Reach.has_digit_between(
   @is_marked(length, (head * @keypad.keys.size + digit) * place + tail)
 }
 
+// Whether every edit at one cut has been marked.
 spec fn Reach.has_edits_at(self, length: Int, number: Int, tail_length: Int) -> Bool {
   base = @keypad.keys.size
   place = place_value(base, tail_length)
@@ -127,14 +125,11 @@ proof fn spreads_from(before: Reach, after: Reach, held: Word, word: Word, edits
     and edit_distance(held, word) <= edits
   claim after.is_near(word, edits - 1)
 
-  if edit_distance(held, word) == 0 {
-    prove after.holds(held)
-  } else {
+  if edit_distance(held, word) > 0 {
     step = step_toward(held, word)
     a_step_comes_nearer(held, word, before.keypad)
     if Word.of(step.applied_to(held.keys())) is some(next) {
       a_step_is_a_neighbor(after, held.keys(), step)
-      prove after.holds(next)
     }
   }
 }
@@ -152,7 +147,6 @@ proof fn a_step_is_a_neighbor(reach: Reach, keys: [u8], step: Step) {
   }
 
   (head, tail) = (keys[..cut], keys[cut..])
-  prove reach.has_edits_at(keys.size, numbered(keys, keypad), tail.size)
   cutting_divides(keys, cut, keypad)
   if cut > 0 { cutting_divides(head, cut - 1, keypad) }
   match step {
@@ -172,12 +166,8 @@ proof fn a_key_between_is_marked(reach: Reach, head: [u8], key: u8, tail: [u8]) 
   )
   claim reach.is_marked(head.size + 1 + tail.size, numbered(head + [key] + tail, reach.keypad))
 
-  prove numbered(head + [key], reach.keypad)
-    == numbered(head, reach.keypad) * reach.keypad.keys.size + digit_of(key, reach.keypad)
-
   joining_multiplies(head + [key], tail, reach.keypad)
   keypad = reach.keypad
-  prove 0 <= digit_of(key, keypad) < keypad.keys.size
   prove reach.has_digit_between(
     numbered(head, keypad),
     digit_of(key, keypad),
@@ -195,9 +185,7 @@ proof fn cutting_divides(keys: [u8], cut: Int, keypad: Keypad) {
     and numbered(keys, keypad) / place == numbered(keys[..cut], keypad)
     and numbered(keys, keypad) % place == numbered(keys[cut..], keypad)
 
-  prove keys == keys[..cut] + keys[cut..]
   joining_multiplies(keys[..cut], keys[cut..], keypad)
-  a_number_fits_its_digits(keys[..cut], keypad)
   a_number_fits_its_digits(keys[cut..], keypad)
 }
 
@@ -205,10 +193,7 @@ proof fn joining_multiplies(head: [u8], tail: [u8], keypad: Keypad) {
   claim numbered(head + tail, keypad)
     == numbered(head, keypad) * place_value(keypad.keys.size, tail.size) + numbered(tail, keypad)
 
-  if tail.size > 0 {
-    joining_multiplies(head, tail[..tail.size - 1], keypad)
-    prove (head + tail)[..head.size + tail.size - 1] == head + tail[..tail.size - 1]
-  }
+  if tail.size > 0 { joining_multiplies(head, tail[..tail.size - 1], keypad) }
 }
 
 proof fn a_number_fits_its_digits(keys: [u8], keypad: Keypad) {
