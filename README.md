@@ -37,11 +37,13 @@ It ends with both words' histories:
 
 - A rule is accepted exactly when its author's current password obeys it, its kind is open, and it shuts out some word that's still allowed.
 - A repair is accepted exactly when it obeys every standing rule and fits the budget. It costs exactly its edit distance, and nothing else costs edits.
+- When the referee refuses a move, its reason is true.
 - You lose on edits exactly when a rule breaks your password and no repair is affordable. A guess wins exactly when it's the rival's current password.
 - The referee announces each move, and tells the truth about whether a rule broke a password, what a repair cost and how warm a guess was.
 - The referee's history of a password has every version of it, in order.
 - The computer doesn't read your password. Take two duels with the same seed and budget, in which you have any two passwords and make any moves. The computer makes the same moves in both, until the referee announces different things or one duel ends. That covers its lists of suspects and its random numbers.
-- The computer's repairs are the cheapest there are, and it only tries rules that are open and that its own password obeys.
+- Each password is always among its suspects.
+- The referee never refuses a move of the computer's, and its repairs are the cheapest there are. When it has a turn and one suspect left, it wins.
 
 These proofs stop at the referee and the computer:
 - They take "obeys" and "open" from the code, so what a rule means and when it opens are only tested.
@@ -49,18 +51,18 @@ These proofs stop at the referee and the computer:
 - They're about calls that return, and don't rule out a crash.
 - The proof about your password starts from the seed that main passes on, which is `--seed` or else a random one.
 
-The compiler also enforces that the computer's modules can't ask the referee for a password, and that only src/bout.stet can play a move or ask the computer for one.
+The compiler also enforces that the computer's modules can't ask the referee for a password, that the ending is the only screen that can ask for the computer's, and that only src/bout.stet can change the game in play or ask the computer for a move.
 
 ## What's checked at run time
 
-The program would crash rather than go on if a move came at the wrong stage of a turn, or if a password that isn't on the keypad reached the referee. It would also crash if the referee refused a move of the computer's. That its rules are never redundant is only tested.
+The program would crash rather than go on if a move came at the wrong stage of a turn, or if a password that isn't on the keypad reached the referee.
 
 ## What's only tested
 
 - What each rule means, against a model at every clubhouse, and the kind and values of all 36 keys.
 - How each kind of rule is read and worded, and the round in which it opens.
 - That the computer picks rules that hurt, and that a duel ends.
-- That a password is always among its suspects, and that those are just the words that NOTES.md says.
+- That the suspects are just the words that NOTES.md says.
 - All that's printed, including the announcements' words, the hints and the ending's table. test/duels.py plays whole duels against the built program at every clubhouse, and test/referee.py, which shares no code with it, checks each announcement against both histories.
 
 ## The code
@@ -71,6 +73,7 @@ The program would crash rather than go on if a move came at the wrong stage of a
 | rule, wording, rulebook | what rules mean, how they're typed and read out, and the search for repairs |
 | secret, duel | the budget, the histories and the referee |
 | reach, suspects, view, game | what each player can know |
+| steps, proofs/reach | the proof that a repair never takes a password out of its suspects |
 | appraisal, computer, hints | weighing moves, for the computer and for you |
 | bout | a game against the computer, and the proof that it plays blind |
 | command, narration, refusals, ending, session, main | the terminal |
