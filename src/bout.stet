@@ -67,6 +67,11 @@ pub fn Bout.play_computer(edit self) -> (Move, Event) {
   // It only tries a move that the referee will accept.
   claim before Game.play(game, tried) { game.permits(tried) }
 
+  // With one suspect left and no repair to make, it wins.
+  claim if (old @game).duel.stage == :moving and (old @game).view(:computer).suspects.size == 1 {
+    @game.duel.winner() == :computer
+  }
+
   // Its repair is the cheapest for the password that the referee holds.
   spec password = (old @game).duel.secret(:computer).password
   claim if result.0 is :repair(word) {

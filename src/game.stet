@@ -68,6 +68,9 @@ pub fn Game.play(edit self, move: Move) -> Event {
 }
 
 pub fn Game.view(self, side: Side) -> View {
+  claim result.suspects.has(@duel.secret(side.rival()).password)
+  claim result.cover.has(@duel.secret(side).password)
+
   View {
     book: @duel.book,
     round: @duel.round,
