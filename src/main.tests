@@ -2,11 +2,11 @@
 import server/scenarios { run_command }
 import ./narration
 
-// Plays at the Order of the Damp Sock, where the computer starts with bulbo4, and expects these
-// pieces of the output in this order.
-fn expect_duel(lines: [Str], expected: [Str], options: Str = "") {
+// Plays a duel, and expects these pieces of the output in this order. Seed 2 is at the Order of the
+// Damp Sock, where the computer starts with bulbo4.
+fn expect_duel(lines: [Str], expected: [Str], options: Str = "", seed: Int = 2) {
   scenarios.run(main, autostart: false, () => {
-    run = run_command("--seed 2 {options}", input: lines.join("\n"))
+    run = run_command("--seed {seed} {options}", input: lines.join("\n"))
     expect run.exit_code == 0 and run.stderr == ""
     var rest: Str = run.stdout
     for piece in expected {
@@ -148,4 +148,45 @@ test "without a seed, each duel gets its own" with scenarios {
     input = "oooo\naaaa"
     expect run_command("", input).stdout != run_command("", input).stdout
   })
+}
+
+test "a ban's footnote says how to obey it, in the decree and on the board" with scenarios {
+  expect_duel(
+    ["glub7", "contain g"],
+    [
+      "The computer decrees:\n  \"Your password must not repeat a key.\"\n"
+        + "  (no key twice, anywhere in the word)\n",
+      "\n  ok  2. not repeat a key (no key twice, anywhere in the word)\n",
+    ],
+  )
+}
+
+test "a refused repair is told how to obey the ban that it breaks" with scenarios {
+  expect_duel(
+    ["glub7", "contain g", "end digit", "gluba7", "not chant", "gulob7", "glubo7", "not touch g o"],
+    [
+      "That breaks rule 5. Your password must...\n"
+        + "  not be easy to chant (needs two vowels, consonants or digits in a row)\n",
+      "You whisper your new password, and pay 1 edit.",
+      "not have g and o holding hands.\"\n  (never side by side, either way round)\n",
+    ],
+  )
+}
+
+test "a board can have the footnotes of a ban and of a plain rule" with scenarios {
+  expect_duel(
+    ["bibo9", "start consonant", "length 5", "order i 9", "bib59", "sandwich"],
+    [
+      "\n  ok  6. not be easy to chant (needs two vowels, consonants or digits in a row)\n"
+        + "  ok  7. contain a sandwich (a key between two of another, like xyx)\n",
+    ],
+    seed: 46,
+  )
+}
+
+test "the player's own ban is decreed with how to obey it" with scenarios {
+  expect_duel(
+    ["glub7", "guess aaaa", "not stutter"],
+    ["You decree:\n  \"Your password must not stutter.\"\n  (never the same key twice in a row)\n"],
+  )
 }
