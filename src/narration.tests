@@ -1,7 +1,9 @@
-import ./duel { Duel, is_open }
+import ./duel { BrokenRule, Duel, is_open }
 import ./game { Game }
 import ./helpers { small_keypad, spelled, typed }
-import ./rule { all_demands }
+import ./refusals { broken_rule }
+import ./rule { Demand, all_demands }
+import ./rulebook { Rulebook }
 import ./wording { form_of, strangest_round }
 
 test "the board marks the broken rule, and the prompt gives the cheapest price" {
@@ -51,6 +53,74 @@ test "the doorkeeper says who made a rule, and whether it broke the other's pass
       (anywhere in the word)
     The toad {verdict}
     """
+}
+
+// The footnotes that are shown with a rule in its decree, on the board and in a refused repair.
+fn footnotes_shown(rule: Rule) -> Set<Text> {
+  var book = Rulebook(small_keypad)
+  book.add(rule)
+  view = View {
+    book,
+    round: 1,
+    must_repair: false,
+    password: spelled("ball"),
+    edits_left: 6,
+    rival_edits_left: 6,
+    suspects: book.allowed,
+    cover: book.allowed,
+  }
+
+  screens = [
+    announcement(:ruled(:human, rule, true), :sock),
+    board(view),
+    broken_rule(BrokenRule { number: 1 }, view),
+  ]
+  Set.of(screens.filter_map(screen => screen.cut('(').1.map(rest => "{rest.cut(')').0}")))
+}
+
+// Whether a word does what a footnote says, going by the footnote's words and not by its rule.
+// The demand only supplies the keys that are "side by side".
+fn follows(note: Str, demand: Demand, keys: [u8]) -> Bool {
+  kinds = keys.map(key => kind_of(key))
+  doubles = keys.count(key => keys.contains([key, key]))
+  pairs_of_a_kind =
+    Kind.all.count(kind => any i in 1..kinds.size { kinds[i - 1] == kind and kinds[i] == kind })
+  sandwiches = keys.count(x => keys.any(y => y != x and keys.contains([x, y, x])))
+  are_digits_by_vowels = every i in 0..kinds.size {
+    kinds[i] != :digit or kinds.get(i - 1) == :vowel or kinds.get(i + 1) == :vowel
+  }
+
+  are_side_by_side = demand is :touch(a, b) and (keys.contains([a, b]) or keys.contains([b, a]))
+  match note {
+    "anywhere in the word" => Set.of(keys).size < keys.size
+    "no key twice, anywhere in the word" => Set.of(keys).size == keys.size
+    "the same key twice in a row" => doubles > 0
+    "never the same key twice in a row" => doubles == 0
+    "a key between two of another, like xyx" => sandwiches > 0
+    "no key between two of another, like xyx" => sandwiches == 0
+    "one with no vowel beside it" => not are_digits_by_vowels
+    "any digit needs a vowel beside it" => are_digits_by_vowels
+    "no two vowels, consonants or digits in a row" => pairs_of_a_kind == 0
+    "needs two vowels, consonants or digits in a row" => pairs_of_a_kind > 0
+    "side by side, either way round" => are_side_by_side
+    "never side by side, either way round" => not are_side_by_side
+    "start and end with the same key" => keys.first() == keys.last()
+    "its first and last keys must differ" => keys.first() != keys.last()
+    else => panic("a new footnote needs its meaning here")
+  }
+}
+
+test "wherever a footnote is shown, a word follows it exactly when it obeys the rule" {
+  is_ban = each(false, true)
+  words = small_keypad.passwords()
+  for demand in all_demands(small_keypad) {
+    rule = Rule { demand, is_ban }
+    for note in footnotes_shown(rule) {
+      if note.starts_with("add up ") { continue }  // A legend asks nothing of a word.
+      misled = words.first_where(word => follows(note, demand, word.keys()) != rule.allows(word))
+      expect (sentence(rule), note, misled.map(word => "{word}")) == (sentence(rule), note, none)
+    }
+  }
 }
 
 test "a repair is announced with who paid, and how much" {
