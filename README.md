@@ -61,6 +61,7 @@ The program would crash rather than go on if a move came at the wrong stage of a
 
 - What each rule means, against a model at every clubhouse, and the kind and values of all 36 keys.
 - How each kind of rule is read and worded, and the round in which it opens.
+- That a password does what a footnote says exactly when it obeys that rule or ban.
 - That the computer picks rules that hurt, and that a duel ends.
 - That the suspects are just the words that NOTES.md says.
 - All that's printed, including the announcements' words, the hints and the ending's table. test/duels.py plays whole duels against the built program at every clubhouse, and test/referee.py, which shares no code with it, checks each announcement against both histories.

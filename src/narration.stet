@@ -85,7 +85,7 @@ fn score_line(name: Str, password: Str, edits_left: Int, cover: Int) -> Text {
 }
 
 pub fn explained(rule: Rule, keypad: Keypad) -> Text {
-  note = footnote(rule.demand, keypad) else return sentence(rule)
+  note = footnote(rule, keypad) else return sentence(rule)
   "{sentence(rule)} ({note})"
 }
 
@@ -118,7 +118,7 @@ pub fn announcement(event: Event, club: Clubhouse) -> Text {
   match event {
     :ruled(author, rule, broke_password) => {
       decrees = if author == :human { "You decree" } else { "The computer decrees" }
-      note = footnote(rule.demand, club.keypad()).map(text => "  ({text})\n") else ""
+      note = footnote(rule, club.keypad()).map(text => "  ({text})\n") else ""
       reaction = if broke_password { "rings a bell" } else { "yawns" }
       verdict = if broke_password { "is broken!" } else { "already obeys." }
       "{decrees}:\n  \"Your password must {sentence(rule)}.\"\n{note}"

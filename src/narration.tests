@@ -50,7 +50,7 @@ test "the doorkeeper says who made a rule, and whether it broke the other's pass
   expect announcement(:ruled(author, typed("not repeat"), broke_password), :sock) == """
     {decrees}:
       "Your password must not repeat a key."
-      (anywhere in the word)
+      (no key twice, anywhere in the word)
     The toad {verdict}
     """
 }

@@ -103,19 +103,25 @@ pub fn sentence(rule: Rule) -> Text {
   }
 }
 
-// What a reader may need to know beyond the sentence.
-pub fn footnote(demand: Demand, keypad: Keypad) -> Text? {
-  match demand {
-    :repeat => "anywhere in the word"
-    :stutter => "the same key twice in a row"
-    :touch(_, _) => "side by side, either way round"
-    :chant => "no two vowels, consonants or digits in a row"
-    :sandwich => "a key between two of another, like xyx"
-    :lonely => "one with no vowel beside it"
-    :ouroboros => "start and end with the same key"
-    :total(scale, _) if scale != :sum => legend(scale, keypad)
-    else => none
+// What a reader may need to know beyond the sentence: how to obey the rule, or a legend of values.
+pub fn footnote(rule: Rule, keypad: Keypad) -> Text? {
+  (to_meet, to_avoid) = match rule.demand {
+    :repeat => ("anywhere in the word", "no key twice, anywhere in the word")
+    :stutter => ("the same key twice in a row", "never the same key twice in a row")
+    :touch(_, _) => ("side by side, either way round", "never side by side, either way round")
+    :chant => (
+      "no two vowels, consonants or digits in a row",
+      "needs two vowels, consonants or digits in a row",
+    )
+    :sandwich =>
+      ("a key between two of another, like xyx", "no key between two of another, like xyx")
+    :lonely => ("one with no vowel beside it", "any digit needs a vowel beside it")
+    :ouroboros => ("start and end with the same key", "its first and last keys must differ")
+    :total(scale, _) if scale != :sum => return legend(scale, keypad)
+    else => return none
   }
+
+  if rule.is_ban { to_avoid } else { to_meet }
 }
 
 fn legend(scale: Scale, keypad: Keypad) -> Text {
