@@ -33,6 +33,8 @@ It ends with both words' histories:
 | `suspects` | see the words that the computer's password could still be |
 | `help`, `quit` | read how to play, or leave |
 
+The suspects come from the doorkeeper's announcements alone. You may do better: the computer starts with a word that can be said aloud, and always makes one of the cheapest repairs.
+
 ## What's proved
 
 - A rule is accepted exactly when its author's current password obeys it, its kind is open, and it shuts out some word that's still allowed.
@@ -62,7 +64,7 @@ The program would crash rather than go on if a move came at the wrong stage of a
 - What each rule means, against a model at every clubhouse, and the kind and values of all 36 keys.
 - How each kind of rule is read and worded, and the round in which it opens.
 - That a password does what a footnote says exactly when it obeys that rule or ban.
-- That the computer picks rules that hurt, and that a duel ends.
+- That the computer starts with a word that can be said aloud, that it picks rules that hurt, and that a duel ends.
 - That the suspects are just the words that NOTES.md says.
 - All that's printed, including the announcements' words, the hints and the ending's table. test/duels.py plays whole duels against the built program at every clubhouse, and test/referee.py, which shares no code with it, checks each announcement against both histories.
 

@@ -1,3 +1,4 @@
+import ./clubhouse { Clubhouse }
 import ./duel { Duel, Side }
 import ./game { Game }
 import ./helpers { small_keypad, spelled, typed }
@@ -43,6 +44,15 @@ test "it takes a certain win, however dear a repair it could force" {
   suspects = [spelled("777777")]
   view = View { ..view_of(book, "ball", suspects), rival_edits_left: 6 }
   expect choose_move(view, edit rng) == :guess(spelled("777777"))
+}
+
+test "it starts with a word that can be said aloud" (seed: u32) {
+  var rng = random.new(seed)
+  for club in Clubhouse.all {
+    kinds = invent_password(club.keypad(), edit rng).keys().map(key => kind_of(key))
+    expect kinds.has(:vowel) and kinds.has(:consonant)
+    expect every i in 2..kinds.size { kinds[i - 2] != kinds[i] or kinds[i - 1] != kinds[i] }
+  }
 }
 
 type Budget = Int where 0 <= it <= 30

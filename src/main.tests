@@ -143,6 +143,19 @@ test "at every prompt, help is answered, and the duel goes on from where it was"
   })
 }
 
+test "help ends with the computer's habits, and then the prompt comes again" with scenarios {
+  habits = """
+    The suspects come from the doorkeeper's announcements alone. You may do better:
+    the computer starts with a word that can be said aloud, and always makes one of
+    the cheapest repairs.
+    """
+  tail = "give up\n\n{habits}\n\n"
+  expect_duel(
+    ["help", "glub7", "help", "contain g", "end digit", "help"],
+    ["{tail}Invent a", "{tail}Your move:", "{tail}Repair glub7:"],
+  )
+}
+
 test "without a seed, each duel gets its own" with scenarios {
   scenarios.run(main, autostart: false, () => {
     input = "oooo\naaaa"

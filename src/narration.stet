@@ -45,6 +45,10 @@ pub const help = """
     hint         some rules that you could add, or some cheap repairs
     suspects     the words that the computer's password could still be
     quit         give up
+
+  The suspects come from the doorkeeper's announcements alone. You may do better:
+  the computer starts with a word that can be said aloud, and always makes one of
+  the cheapest repairs.
   """
 
 pub fn keypad_line(keypad: Keypad) -> Text {
