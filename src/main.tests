@@ -203,3 +203,23 @@ test "the player's own ban is decreed with how to obey it" with scenarios {
     ["You decree:\n  \"Your password must not stutter.\"\n  (never the same key twice in a row)\n"],
   )
 }
+
+test "the ending's columns line up with a budget of six digits" with scenarios {
+  histories = """
+      YOU         COMPUTER
+      glub7       bulbo4
+      glub7       bulbo4
+      100000 left 100000 left
+    """
+  expect_duel(["glub7", "quit"], ["\n{histories}\n"], options: "--edits 100000")
+}
+
+test "the ending's columns line up with a budget of ten digits" with scenarios {
+  histories = """
+      YOU             COMPUTER
+      glub7           bulbo4
+      glub7           bulbo4
+      9999999999 left 9999999999 left
+    """
+  expect_duel(["glub7", "quit"], ["\n{histories}\n"], options: "--edits 9999999999")
+}
