@@ -2,9 +2,9 @@ import random
 import ./game { Game }
 import ./helpers { any_of, small_keypad, spelled, typed, wild_move }
 
-// It's the computer's turn, and it has one edit left to the player's none.
-fn late_duel() -> Duel {
-  var duel = Duel(small_keypad, spelled("abb7"), spelled("ball"), 3)
+// It's the computer's turn, and it has spent two edits to the player's three.
+fn late_duel(budget: Size = 3) -> Duel {
+  var duel = Duel(small_keypad, spelled("abb7"), spelled("ball"), budget)
   duel.impose(typed("contain 7"))
   duel.repair(spelled("ball7"))
   duel.impose(typed("contain l"))
@@ -48,6 +48,29 @@ test "a right guess is marked in the loser's column" {
 }
 
 expect ending(late_duel(), :sock).contains("=== You slip away")
+
+test "at every size of budget, each cell starts under its column's title" {
+  // These leave both sides on either side of each power of ten, or with the most that's accepted.
+  budget = each(
+    List.filled_by(17, digits => 10.pow(digits)).flat_map(power => [power + 2, power + 3])
+      + [99_999, 1 << 56]
+  )
+  var duel = late_duel(budget)
+  duel.guess(spelled("aaa7"))
+  rows = histories(duel).lines()
+  at = rows[0].cut_text("COMPUTER").0.size
+  expect rows.map(line => (line[..at - 1].trim_end(), line[at - 1..])) == [
+    ("  YOU", " COMPUTER"),
+    ("  abb7", " ball"),
+    ("  |", " ball7  -1  1. you: contain the digit 7"),
+    ("  aaa7l  -3", " |          2. computer: contain the letter l"),
+    ("  |", " all7   -1  3. you: not contain the letter b"),
+    ("  |", " |             computer guessed aaa7: hot"),
+    ("  aaa7l", " all7"),
+    ("  {budget - 3} left", " {budget - 2} left"),
+  ]
+  if budget < 100_000 { expect at == 13 }
+}
 
 // The cells of one side's column, without its title and the rows on which nothing happened to it.
 fn column(duel: Duel, side: Side) -> List<Text> {
