@@ -38,9 +38,11 @@ fn cause_of_defeat(duel: Duel, loser: Side) -> Text {
 
 // Has a column for each password, and a row for each rule and guess.
 fn histories(duel: Duel) -> Text {
+  // Only the edits left can outgrow a column. The computer's may, since no caption follows them.
+  width = max(10, balance(duel.secret(:human)).size)
   var rows: List<Text> = [
-    row("", side => if side == :human { "YOU" } else { "COMPUTER" }),
-    row("", side => "{duel.secret(side).original}"),
+    row(width, "", side => if side == :human { "YOU" } else { "COMPUTER" }),
+    row(width, "", side => "{duel.secret(side).original}"),
   ]
   var rule_number = 0
   for event in duel.events {
@@ -48,14 +50,14 @@ fn histories(duel: Duel) -> Text {
       :ruled(author, rule, broke_password) => {
         rule_number += 1
         caption = "{"{rule_number}".pad_start(2)}. {subject(author)}: {sentence(rule)}"
-        rows.push(row(caption, side => {
+        rows.push(row(width, caption, side => {
           if broke_password and side != author { fate(duel.secret(side), rule_number) } else { "|" }
         }))
       }
       :repaired(_, _) => {}  // This is on its rule's row.
       :guessed(guesser, guess, warmth) => {
         caption = "    {subject(guesser)} guessed {guess}: {warmth.name}"
-        rows.push(row(caption, side => if warmth == :right and side != guesser {
+        rows.push(row(width, caption, side => if warmth == :right and side != guesser {
           "GUESSED"
         } else {
           "|"
@@ -64,8 +66,8 @@ fn histories(duel: Duel) -> Text {
     }
   }
 
-  rows.push(row("", side => "{duel.secret(side).password}"))
-  rows.push(row("", side => "{duel.secret(side).edits_left} left"))
+  rows.push(row(width, "", side => "{duel.secret(side).password}"))
+  rows.push(row(width, "", side => balance(duel.secret(side))))
   rows.join("\n")
 }
 
@@ -75,8 +77,10 @@ fn fate(secret: Secret, rule_number: Int) -> Text {
   "{"{repair.to}".pad_end(6)} -{repair.cost}"
 }
 
-fn row(caption: Str, cell: fn(Side) -> Text) -> Text {
-  "  {cell(:human).pad_end(10)} {cell(:computer).pad_end(9)} {caption}".trim_end()
+fn balance(secret: Secret) -> Text { "{secret.edits_left} left" }
+
+fn row(human_width: Int, caption: Str, cell: fn(Side) -> Text) -> Text {
+  "  {cell(:human).pad_end(human_width)} {cell(:computer).pad_end(9)} {caption}".trim_end()
 }
 
 fn subject(side: Side) -> Str {
