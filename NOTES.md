@@ -1,7 +1,8 @@
 # Notes
 
 ## Open questions about the spec
-None.
+1. Which number does `keep N` take once there's a house rule? For now it's the rule's number on the board and in the ending, so the list then starts at 2, and `keep 1` is refused.
+2. Should a single duel against the rookie or the champion name its rival? For now only the replay line does, and winning it welcomes you to the club, as any single duel does.
 
 ## Rules that must always hold
 1. Nobody can impose a rule that their own current password breaks.
@@ -12,6 +13,9 @@ None.
 6. The ending shows every password that each of us had, in order.
 7. What the doorkeeper announces is true: whether a rule broke a password, what a repair cost, and how warm a guess was.
 8. A footnote never tells me to do the opposite of its rule.
+9. Nobody ever starts with a password that breaks a house rule, or holds a retired one.
+10. No rival reads my password for its own starting word either. It may know only what earlier endings showed and what the doorkeeper announces.
+11. The same seed, options and typed lines give the same ladder.
 
 ## Other rules that a player would notice
 - A password is 4 to 6 keys from the clubhouse's keypad of ten.
@@ -26,9 +30,27 @@ None.
 - The two passwords may be the same.
 - A hint's figures are counted over all the suspects, with the share rounded to a whole percent.
 - The suspects come from the doorkeeper's announcements alone. After a repair, they're the allowed words within its cost of an earlier suspect. So the list never misses the password, but holds words that it can't be.
-- The computer starts with a password that can be said aloud, and always makes one of the cheapest repairs. Its suspects allow for neither, and `help` ends by saying so.
+- The computer starts with a password that can be said aloud, and always makes one of the cheapest repairs. Its suspects allow for neither, and `help` says so.
 - A ban's footnote says what a password has to do to obey the ban, in the decree, on the board and in a refused repair. An "add up" legend is the same for a rule and its ban.
 - The letter y is a consonant. A word with no digits has a digit sum of 0, and Roman numerals are simply added, in any order.
 - A rule can also be typed as the sentence that the game prints for it. Case and blank lines are ignored, a refused line costs nothing, and a line's length has no limit.
 - The ending's columns line up at every budget.
 - Quitting or ending the input mid-duel shows both histories. The exit code is 0 whoever wins.
+
+### Rivals
+- `--rival` picks the rookie, the regular (the default) or the champion. They differ only in judgement, and a seed gives each the same clubhouse and first password.
+- In 200 duels, a player who picks hinted rules at random beats the rookie 110 to 180 times. One who picks the hint that breaks the most suspects beats the champion at most 45 times.
+- An unknown rival, or `--rival` with `--ladder`, is a usage error, with exit code 2.
+- The replay line comes once, last. It has `--ladder`, or a single duel's rival unless that's the regular. A single duel that's left before it has a password has none.
+
+### The ladder
+- A win moves you up, and a loss costs one of three lives, which never come back. Only beating the champion welcomes you to the club, and only losing the last life shuts the door.
+- The first duel plays as `--rival rookie` does, hints and all. Each duel starts at round 1, with full budgets, and you move first.
+- After beating the rookie or the regular, you may keep one rule that either side made in that duel, even the last. If none was made, nothing is asked.
+- A rule can't be kept if it would leave fewer than 1,000 allowed words, not counting those just retired. `keep none` is always accepted.
+- House rules stand even before their kinds open. They're numbered first, in the order kept, and marked "house:".
+- When a duel ends, every password in its histories is retired. A retired word isn't an allowed word, so it's never hinted, suspected or counted, and saves nobody from losing on edits. It may still be guessed.
+- A refused password is told its first fault: keypad or length, broken rule, retired, too costly.
+- `rules` shows the house rules and the retired words at every prompt of a ladder.
+- The computer can say a word aloud if its vowels, consonants and digits make one of fifteen shapes. If no allowed word does, it starts with any allowed word, and the doorkeeper says so before you invent yours.
+- However a ladder ends, its summary has a row for each finished duel. One that you left isn't finished.
