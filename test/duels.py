@@ -4,41 +4,12 @@
 It takes its moves from the hints. Afterward it checks the ending's histories against what it typed,
 and has referee.py check every announcement against those histories. Pass a number to play more duels.
 """
-import os
 import random
 import re
-import subprocess
 import sys
-import threading
 
+from door import Door, is_prompted
 from referee import HUMAN, audit, distance, events_in
-
-PROMPTS = ("Invent a", "Your move:", "Repair ")
-
-
-class Door:
-    def __init__(self, seed, budget):
-        command = [os.environ["PROGRAM"], "--seed", str(seed)] + (["--edits", str(budget)] if budget != 6 else [])
-        self.transcript = ""
-        self.process = subprocess.Popen(command, stdin=subprocess.PIPE, stdout=subprocess.PIPE, text=True)
-        watchdog = threading.Timer(60, self.process.kill)
-        watchdog.daemon = True
-        watchdog.start()
-
-    def read(self):
-        """Returns what's printed up to the next prompt, or up to the end."""
-        text = ""
-        for line in self.process.stdout:
-            assert line.endswith("\n") and len(line) <= 81, line
-            text += line
-            if line.startswith(PROMPTS):
-                break
-        self.transcript += text
-        return text
-
-    def say(self, line):
-        print(line, file=self.process.stdin, flush=True)
-        return self.read()
 
 
 def choose_move(door, rng):
@@ -67,17 +38,17 @@ def check_history(column, budget):
 
 def play(seed, budget):
     """Plays and checks one duel, and returns its keys."""
-    rng, door = random.Random(seed), Door(seed, budget)
+    rng, door = random.Random(seed), Door("--seed", seed, *(["--edits", budget] if budget != 6 else []))
     keys = re.findall(r"\[(.)\]", door.read())
     typed = ["".join(rng.choices(keys, k=rng.randint(4, 6)))]
     text = door.say(typed[0])
-    while text.splitlines()[-1].startswith(PROMPTS):
-        if text.splitlines()[-1].startswith("Repair "):
+    while is_prompted(text):
+        if is_prompted(text, "Repair "):
             typed.append(rng.choice(door.say("hint").splitlines()[1].split()))
             text = door.say(typed[-1])
         else:
             text = door.say(choose_move(door, rng))
-    assert door.process.wait() == 0
+    assert door.wait() == 0
 
     rows = text.split("COMPUTER\n")[1].split("\n\n")[0].splitlines()
     assert check_history([row[:13].strip() for row in rows], budget) == typed, text

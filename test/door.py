@@ -1,0 +1,42 @@
+"""Talks to the built program through pipes, answering each prompt as it comes."""
+import os
+import subprocess
+import threading
+
+PROMPTS = ("Invent a", "Your move:", "Repair ")
+
+
+def is_prompted(text, prompts=PROMPTS):
+    return text.splitlines()[-1].startswith(prompts)
+
+
+class Door:
+    def __init__(self, *options):
+        command = [os.environ["PROGRAM"], *map(str, options)]
+        self.transcript = ""
+        self.process = subprocess.Popen(command, stdin=subprocess.PIPE, stdout=subprocess.PIPE, text=True)
+        self.watchdog = threading.Timer(60, self.process.kill)
+        self.watchdog.daemon = True
+        self.watchdog.start()
+
+    def read(self):
+        """Returns what's printed up to the next prompt, or up to the end."""
+        text = ""
+        for line in self.process.stdout:
+            assert line.endswith("\n") and len(line) <= 81, line
+            text += line
+            if line.startswith(PROMPTS):
+                break
+        self.transcript += text
+        return text
+
+    def say(self, line):
+        print(line, file=self.process.stdin, flush=True)
+        return self.read()
+
+    def wait(self):
+        """Returns the exit code."""
+        with self.process:
+            code = self.process.wait()
+        self.watchdog.cancel()
+        return code
