@@ -1,7 +1,8 @@
 // The referee, who knows both passwords and judges every move.
+import ./house { House }
 import ./keypad { Keypad }
 import ./rule { Rule }
-import ./rulebook { Rulebook, obeys_all }
+import ./rulebook { BrokenRule, Retired, Rulebook, check_password, obeys_all }
 import ./secret { Repair, Secret, TooCostly }
 import ./word { Word, edit_distance, only_the_same_word_is_free }
 import ./wording { form_of }
@@ -58,6 +59,10 @@ pub type Duel {
   claim @book.keypad.accepts(@active.password) and @book.keypad.accepts(@waiting.password)
   claim obeys_all(@waiting.password, @book.rules)
   claim obeys_all(@active.password, @book.rules) == (@stage is :moving | :unmasked)
+  // Nobody started with a password that breaks a house rule, and nobody holds a retired one.
+  claim @book.house.admits(@active.original) and @book.house.admits(@waiting.original)
+  claim not @book.house.retired.has(@active.password)
+  claim not @book.house.retired.has(@waiting.password)
   // Nobody is bankrupt while there's a repair that they can afford.
   claim if @stage == :bankrupt {
     every word: Word { not is_affordable_repair(word, @active, @book) }
@@ -76,20 +81,33 @@ pub type Duel {
 pub spec fn is_affordable_repair(word: Word, secret: Secret, book: Rulebook) -> Bool {
   book.keypad.accepts(word)
     and obeys_all(word, book.rules)
+    and not book.house.retired.has(word)
     and edit_distance(secret.password, word) <= secret.edits_left
 }
 
-pub fn Duel.new(keypad: Keypad, human: Word, computer: Word, budget: Size) -> Duel {
+pub fn Duel.new(
+  keypad: Keypad,
+  human: Word,
+  computer: Word,
+  budget: Size,
+  house: House = House {},
+) -> Duel {
   require keypad.accepts(human) and keypad.accepts(computer)
+  proved require house.admits(human) and house.admits(computer)
   claim result.secret(:human).original == human and result.secret(:computer).original == computer
   claim every side: Side {
     result.secret(side).repairs.is_empty() and result.secret(side).edits_left == budget
   }
 
-  claim result.book.keypad == keypad and result.book.rules.is_empty() and result.events.is_empty()
+  claim result.book.keypad == keypad and result.book.house == house
+  claim result.book.rules == house.rules and result.events.is_empty()
   claim result.round == 1 and result.turn == :human and result.stage == :moving
 
-  Duel { book: Rulebook(keypad), active: Secret(human, budget), waiting: Secret(computer, budget) }
+  Duel {
+    book: Rulebook(keypad, house),
+    active: Secret(human, budget),
+    waiting: Secret(computer, budget),
+  }
 }
 
 pub fn Duel.secret(self, side: Side) -> read Secret {
@@ -126,7 +144,9 @@ pub fn Duel.impose(edit self, rule: Rule) {
       and (old @book).is_narrowed_by(rule))
   claim if succeeds { @book.rules == old @book.rules + [rule] } else { self == old self }
   claim if succeeds { @is_one_turn_after(old self) and @stage != :unmasked }
-  claim @book.keypad == old @book.keypad and @has_secrets_of(old self)
+  claim @book.keypad == old @book.keypad
+    and @book.house == old @book.house
+    and @has_secrets_of(old self)
 
   // The rule is announced, with the truth about whether it broke the rival's password.
   claim if succeeds {
@@ -159,9 +179,6 @@ fn stage_when_broken(secret: Secret, book: Rulebook) -> Stage {
   :repairing
 }
 
-// `number` counts from 1.
-pub data BrokenRule { number: Int }
-
 pub fn Duel.repair(edit self, word: Word) {
   require @stage == :repairing and @book.keypad.accepts(word)
 
@@ -188,20 +205,23 @@ pub fn Duel.repair(edit self, word: Word) {
   // The repair is announced, with its true cost.
   claim if succeeds { @events == old @events + [:repaired(@turn, price)] }
 
-  // The reason for a refusal is true.
+  // The reason for a refusal is true, and is the first fault: a broken rule, retired, too costly.
   claim if fails BrokenRule { number } {
     1 <= number <= @book.rules.size and not @book.rules[number - 1].allows(word)
   }
 
-  claim if fails TooCostly { cost: quoted } { quoted == price and price > before.edits_left }
+  claim if fails Retired { word: named } {
+    named == word and @book.house.retired.has(word) and obeys_all(word, @book.rules)
+  }
+
+  claim if fails TooCostly { cost: quoted } {
+    quoted == price and price > before.edits_left and @book.allowed.has(word)
+  }
 
   claim @turn == old @turn and @round == old @round
   claim @book == old @book and @waiting == old @waiting
 
-  if @book.rules.find_where(rule => not rule.allows(word)) is some(at) {
-    fail BrokenRule { number: at + 1 }
-  }
-
+  check_password(word, @book.rules, @book.house.retired)
   cost = @active.change(word, @book.rules.size)
   @events.push(:repaired(@turn, cost))
   @stage = :moving

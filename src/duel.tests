@@ -72,3 +72,27 @@ test "the players may have the same password" {
   duel.guess(spelled("abba"))
   expect duel.winner() == :human
 }
+
+test "a repair is told its first fault: a broken rule, then retired, then too costly" {
+  house = House { rules: [typed("contain l")], retired: ["7777", "llll", "lll7"].map(spelled) }
+  var duel = Duel(small_keypad, spelled("lab7"), spelled("ball"), 1, house)
+  duel.impose(typed("contain 7"))
+  expect duel.repair(spelled("7777")) fails BrokenRule { number: 1 }
+  expect duel.repair(spelled("llll")) fails BrokenRule { number: 2 }
+  expect duel.repair(spelled("lll7")) fails Retired { .. }
+  expect duel.repair(spelled("ll77")) fails TooCostly { cost: 4 }
+  expect duel.secret(:computer).edits_left == 1
+}
+
+test "a retired word may be guessed" {
+  house = House { retired: [spelled("ball7")] }
+  var duel = Duel(small_keypad, spelled("lab7"), spelled("ball"), 1, house)
+  duel.guess(spelled("ball7"))
+  expect duel.events == [:guessed(:human, spelled("ball7"), :hot)]
+}
+
+test "a rule that shuts out only retired words is refused" {
+  house = House { retired: ["7777", "77777", "777777"].map(spelled) }
+  var duel = Duel(Keypad("a7"), spelled("aaa7"), spelled("a777"), 1, house)
+  expect duel.impose(typed("contain a")) fails :redundant
+}

@@ -1,5 +1,6 @@
 // A duel, with what each player has learned from it.
 import ./duel { Duel, Event, Side, is_affordable_repair, is_open }
+import ./house { House }
 import ./keypad { Keypad }
 import ./suspects { Suspects }
 import ./view { Move, View }
@@ -107,10 +108,20 @@ pub proof fn view_hides_rival_password(a: Game, b: Game, side: Side) {
 }
 
 // Two games look alike to a player at the start, whichever passwords the rival has in them.
-pub proof fn games_start_alike(keypad: Keypad, own: Word, a: Word, b: Word, budget: Size) {
+pub proof fn games_start_alike(
+  keypad: Keypad,
+  own: Word,
+  a: Word,
+  b: Word,
+  budget: Size,
+  house: House,
+) {
   require keypad.accepts(own) and keypad.accepts(a) and keypad.accepts(b)
-  claim Game(Duel(keypad, a, own, budget)).looks_like(Game(Duel(keypad, b, own, budget)), :computer)
-  claim Game(Duel(keypad, own, a, budget)).looks_like(Game(Duel(keypad, own, b, budget)), :human)
+  require house.admits(own) and house.admits(a) and house.admits(b)
+  claim Game(Duel(keypad, a, own, budget, house))
+    .looks_like(Game(Duel(keypad, b, own, budget, house)), :computer)
+  claim Game(Duel(keypad, own, a, budget, house))
+    .looks_like(Game(Duel(keypad, own, b, budget, house)), :human)
 }
 
 // They go on looking alike, suspects and all, until the referee announces different things or one

@@ -1,9 +1,9 @@
-import ./duel { BrokenRule, Duel, is_open }
+import ./duel { Duel, is_open }
 import ./game { Game }
 import ./helpers { small_keypad, spelled, typed }
 import ./refusals { broken_rule }
 import ./rule { Demand, all_demands }
-import ./rulebook { Rulebook }
+import ./rulebook { BrokenRule, Rulebook }
 import ./wording { form_of, strangest_round }
 
 test "the board marks the broken rule, and the prompt gives the cheapest price" {

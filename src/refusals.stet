@@ -1,7 +1,8 @@
 // Tells the player why a line wasn't accepted, and what to try.
-import ./duel { BrokenRule, RuleRefusal }
+import ./duel { RuleRefusal }
 import ./keypad { Keypad, Misspelling, min_length }
 import ./narration { edits, explained, keypad_line }
+import ./rulebook { BrokenRule, Retired }
 import ./secret { TooCostly }
 import ./view { View }
 import ./word { max_length }
@@ -37,6 +38,10 @@ pub fn rule_refusal(refusal: RuleRefusal, view: View) -> Text {
 pub fn broken_rule(broken: BrokenRule, view: View) -> Text {
   rule = view.book.rules[broken.number - 1]
   "That breaks rule {broken.number}. Your password must...\n  {explained(rule, view.book.keypad)}"
+}
+
+pub fn retired(refusal: Retired) -> Text {
+  "{refusal.word} is retired, so nobody may hold it again."
 }
 
 pub fn too_costly(price: TooCostly, view: View) -> Text {

@@ -1,4 +1,5 @@
 // The standing rules, and the search for the cheapest repair. Nothing here is secret.
+import ./house { House }
 import ./keypad { Keypad }
 import ./rule { Rule }
 import ./word { Word, edit_distance, max_length }
@@ -7,24 +8,53 @@ pub spec fn obeys_all(word: Word, rules: [Rule]) -> Bool {
   every rule in rules { rule.allows(word) }
 }
 
-pub type Rulebook {
-  pub readonly keypad: Keypad,
-  pub readonly rules: List<Rule>,
-  pub readonly allowed: List<Word>,
-}
-  // The allowed words are all the passwords that obey every rule, and no others.
-  claim every word: Word {
-    @allowed.has(word) == (@keypad.accepts(word) and obeys_all(word, @rules))
+// `number` counts from 1.
+pub data BrokenRule { number: Int }
+
+pub data Retired { word: Word }
+
+// Fails with the first fault of a starting password or a repair.
+pub fn check_password(word: Word, rules: [Rule], retired: [Word]) {
+  claim succeeds == (obeys_all(word, rules) and not retired.has(word))
+  claim if fails BrokenRule { number } {
+    1 <= number <= rules.size
+      and not rules[number - 1].allows(word)
+      and obeys_all(word, rules[..number - 1])
   }
 
-pub fn Rulebook.new(keypad: Keypad) -> Rulebook {
-  claim result.keypad == keypad and result.rules.is_empty()
+  claim if fails Retired { word: named } {
+    named == word and retired.has(word) and obeys_all(word, rules)
+  }
 
-  Rulebook { keypad, rules: [], allowed: keypad.passwords() }
+  if rules.find_where(rule => not rule.allows(word)) is some(at) {
+    fail BrokenRule { number: at + 1 }
+  }
+
+  if retired.has(word) { fail Retired { word } }
+}
+
+pub type Rulebook {
+  pub readonly keypad: Keypad,
+  pub readonly house: House,
+  pub readonly rules: List<Rule>,  // The house's come first.
+  pub readonly allowed: List<Word>,
+}
+  // The allowed words are all the passwords that obey every rule and aren't retired, and no others.
+  claim every word: Word {
+    @allowed.has(word)
+      == (@keypad.accepts(word) and obeys_all(word, @rules) and not @house.retired.has(word))
+  }
+
+pub fn Rulebook.new(keypad: Keypad, house: House = House {}) -> Rulebook {
+  claim result.keypad == keypad and result.house == house and result.rules == house.rules
+
+  var allowed = keypad.passwords()
+  allowed.retain(word => house.admits(word))
+  Rulebook { keypad, house, rules: house.rules, allowed }
 }
 
 pub fn Rulebook.add(edit self, rule: Rule) {
-  claim @keypad == old @keypad and @rules == old @rules + [rule]
+  claim @keypad == old @keypad and @house == old @house and @rules == old @rules + [rule]
 
   @rules.push(rule)
   @allowed.retain(word => rule.allows(word))
@@ -33,7 +63,10 @@ pub fn Rulebook.add(edit self, rule: Rule) {
 // Whether a rule would shut out any word that's still allowed.
 pub fn Rulebook.is_narrowed_by(self, rule: Rule) -> Bool {
   claim result == any word: Word {
-    @keypad.accepts(word) and obeys_all(word, @rules) and not rule.allows(word)
+    @keypad.accepts(word)
+      and obeys_all(word, @rules)
+      and not @house.retired.has(word)
+      and not rule.allows(word)
   }
 
   @allowed.any(word => not rule.allows(word))

@@ -5,12 +5,13 @@ import system
 import ./bout { Bout, Opening }
 import ./clubhouse { Clubhouse }
 import ./command { Question, RepairComesFirst, parse_command }
-import ./duel { BrokenRule, RuleRefusal }
+import ./duel { RuleRefusal }
 import ./ending { ending }
 import ./hints
 import ./keypad { Misspelling }
 import ./narration
 import ./refusals
+import ./rulebook { BrokenRule, Retired }
 import ./secret { TooCostly }
 import ./view { Move }
 import ./word { Word }
@@ -96,6 +97,7 @@ fn Session.play_human(edit self, move: Move) {
     Console.print(match failure {
       RuleRefusal(refusal) => refusals.rule_refusal(refusal, view)
       BrokenRule(broken) => refusals.broken_rule(broken, view)
+      Retired(refusal) => refusals.retired(refusal)
       TooCostly(price) => refusals.too_costly(price, view)
     })
 
