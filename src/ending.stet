@@ -1,7 +1,7 @@
 // The last screen, which says who won and shows both passwords' histories.
 import ./clubhouse { Clubhouse }
 import ./duel { Duel, Side }
-import ./narration { edits, heading }
+import ./narration { edits, heading, rule_label }
 import ./secret { Secret }
 import ./wording { sentence }
 
@@ -44,12 +44,17 @@ fn histories(duel: Duel) -> Text {
     row(width, "", side => if side == :human { "YOU" } else { "COMPUTER" }),
     row(width, "", side => "{duel.secret(side).original}"),
   ]
-  var rule_number = 0
+  house = duel.book.house
+  for at, rule in house.rules {
+    rows.push(row(width, rule_label(at + 1, house) + sentence(rule), _ => "|"))
+  }
+
+  var rule_number = house.rules.size
   for event in duel.events {
     match event {
       :ruled(author, rule, broke_password) => {
         rule_number += 1
-        caption = "{"{rule_number}".pad_start(2)}. {subject(author)}: {sentence(rule)}"
+        caption = "{rule_label(rule_number, house)}{subject(author)}: {sentence(rule)}"
         rows.push(row(width, caption, side => {
           if broke_password and side != author { fate(duel.secret(side), rule_number) } else { "|" }
         }))

@@ -1,6 +1,7 @@
 import random
 import ./game { Game }
 import ./helpers { any_of, small_keypad, spelled, typed, wild_move }
+import ./house { House }
 
 // It's the computer's turn, and it has spent two edits to the player's three.
 fn late_duel(budget: Size = 3) -> Duel {
@@ -35,6 +36,22 @@ test "the ending shows both histories, and the repair that was out of reach" {
       BROKEN     |          5. computer: be exactly 4 keys long
       aaa7l      all7
       0 left     1 left
+    """
+}
+
+test "the house's rules come first, and a repair stays on its own rule's row" {
+  house = House { rules: ["contain b", "not palindrome"].map(typed) }
+  var duel = Duel(small_keypad, spelled("abb7"), spelled("ball"), 3, house)
+  duel.impose(typed("contain 7"))
+  duel.repair(spelled("ball7"))
+  expect histories(duel) == """
+      YOU        COMPUTER
+      abb7       ball
+      |          |          1. house: contain the letter b
+      |          |          2. house: not read the same backwards
+      |          ball7  -1  3. you: contain the digit 7
+      abb7       ball7
+      3 left     2 left
     """
 }
 

@@ -1,7 +1,7 @@
 // Help for the player, worked out from their own view as the computer's moves are from its view.
 import random { Rng }
 import ./appraisal { appraise_rules }
-import ./narration { edits }
+import ./narration { edits, grid }
 import ./rule { Rule }
 import ./view { View }
 import ./word { Word }
@@ -11,7 +11,6 @@ const min_bite = 0.25
 const ideas_shown = 6
 const repairs_shown = 4
 const suspects_shown = 45
-const words_per_row = 9
 
 pub fn hint(view: View, edit rng: Rng) -> Text {
   if view.must_repair { repair_ideas(view, edit rng) } else { rule_ideas(view, edit rng) }
@@ -77,9 +76,4 @@ pub fn lineup(suspects: [Word], edit rng: Rng) -> Text {
   }
 
   "The computer's password is one of {which}:\n{grid(rng.sample(suspects, suspects_shown))}"
-}
-
-fn grid(words: [Word]) -> Text {
-  cells = words.map(word => "{word}".pad_end(8)).sorted()
-  cells.chunks(words_per_row).map(row => "  {row.join("").trim_end()}").join("\n")
 }

@@ -1,12 +1,16 @@
 // What the player reads during a duel. None of it is made from the computer's password.
 import ./clubhouse { Clubhouse }
 import ./duel { Event, Side, Warmth }
+import ./house { House }
 import ./key { Kind, kind_of }
 import ./keypad { Keypad, min_length }
 import ./rule { Rule }
 import ./view { View }
-import ./word { max_length }
+import ./word { Word, max_length }
 import ./wording { Form, footnote, sentence }
+
+const screen_width = 80
+const words_per_row = 9
 
 pub fn welcome(club: Clubhouse, budget: Int) -> Text {
   """
@@ -69,13 +73,52 @@ pub fn board(view: View) -> Text {
   for at, rule in view.book.rules {
     if at == 0 { lines.push("  Your password must...") }
     mark = if rule.allows(view.password) { "ok" } else { "NO" }
-    lines.push("  {mark} {"{at + 1}".pad_start(2)}. {explained(rule, view.book.keypad)}")
+    label = "  {mark} {rule_label(at + 1, view.book.house)}"
+    lines.push(rule_line(label, rule, view.book.keypad))
   }
 
   if not view.book.rules.is_empty() { lines.push("") }
   lines.push(score_line("You", "{view.password}", view.edits_left, view.cover.size))
   lines.push(score_line("Computer", "???", view.rival_edits_left, view.suspects.size))
   lines.join("\n")
+}
+
+pub fn rule_label(number: Int, house: House) -> Text {
+  "{"{number}".pad_start(2)}. {if number <= house.rules.size { "house: " } else { "" }}"
+}
+
+// A footnote that doesn't fit goes under its rule.
+fn rule_line(label: Str, rule: Rule, keypad: Keypad) -> Text {
+  line = label + explained(rule, keypad)
+  if line.size > screen_width and footnote(rule, keypad) is some(note) {
+    return "{label}{sentence(rule)}\n{" ".repeat(label.size)}({note})"
+  }
+
+  line
+}
+
+pub fn house_notice(house: House, keypad: Keypad) -> Text {
+  var text = if house.rules.is_empty() {
+    "There are no house rules."
+  } else {
+    "By the house rules, your password must..."
+  }
+
+  for at, rule in house.rules {
+    text += "\n" + rule_line("  {rule_label(at + 1, house)}", rule, keypad)
+  }
+
+  "{text}\n\n{retired_notice(house)}"
+}
+
+pub fn retired_notice(house: House) -> Text {
+  if house.retired.is_empty() { return "No password is retired yet." }
+  "These passwords are retired:\n{grid(house.retired)}"
+}
+
+pub fn grid(words: [Word]) -> Text {
+  cells = words.map(word => "{word}".pad_end(8)).sorted()
+  cells.chunks(words_per_row).map(row => "  {row.join("").trim_end()}").join("\n")
 }
 
 fn score_line(name: Str, password: Str, edits_left: Int, cover: Int) -> Text {

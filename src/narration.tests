@@ -162,3 +162,40 @@ test "everything fits a terminal of 80 columns" {
 
   expect texts.join("\n").lines().filter(line => line.size > 80) == []
 }
+
+test "the board marks the house's rules, and numbers them first" {
+  house = House { rules: ["not chant", "stutter"].map(typed) }
+  var game = Game(Duel(small_keypad, spelled("all7"), spelled("ball7"), 1, house))
+  _ = game.play(:impose(typed("end digit")))
+  expect board(game.view(:human)).contains("""
+      Your password must...
+      ok  1. house: not be easy to chant
+                    (needs two vowels, consonants or digits in a row)
+      ok  2. house: stutter (the same key twice in a row)
+      ok  3. end with a digit
+    """)
+}
+
+test "the house's notice has its rules, their footnotes and the retired words" {
+  house = House {
+    rules: ["contain l", "not repeat"].map(typed),
+    retired: ["lab7", "ball"].map(spelled),
+  }
+
+  expect house_notice(house, small_keypad) == """
+    By the house rules, your password must...
+       1. house: contain the letter l
+       2. house: not repeat a key (no key twice, anywhere in the word)
+
+    These passwords are retired:
+      ball    lab7
+    """
+}
+
+test "any house's notice fits a terminal of 80 columns" {
+  keypad = each(Clubhouse.all).keypad()
+  is_ban = each(false, true)
+  rules = all_demands(keypad).map(demand => Rule { demand, is_ban })
+  notice = house_notice(House { rules, retired: small_keypad.passwords() }, keypad)
+  expect notice.lines().filter(line => line.size > 80) == []
+}
