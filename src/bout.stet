@@ -5,6 +5,7 @@ import ./clubhouse { Clubhouse }
 import ./computer
 import ./duel { Duel, Event, Side }
 import ./game { Game, games_stay_alike, view_hides_rival_password }
+import ./rival { Rival }
 import ./view { Move, View }
 import ./word { Word, edit_distance }
 
@@ -18,18 +19,19 @@ pub fn Opening.new(seed: Int) -> Opening {
   Opening { club, computer_password, rng }
 }
 
-pub type Bout { pub readonly game: Game, rng: Rng }
+pub type Bout { pub readonly game: Game, pub readonly rival: Rival, rng: Rng }
+  claim every method { @rival == old @rival }
   // Nothing else draws the computer's random numbers, or takes its turn.
   claim every method except [play_computer] {
     identical(@rng, old @rng) and (old @game.duel.turn == :human or @game == old @game)
   }
 
-pub fn Bout.new(opening: Opening, password: Word, budget: Size) -> Bout {
-  claim result.game.duel.secret(:human).original == password
+pub fn Bout.new(opening: Opening, rival: Rival, password: Word, budget: Size) -> Bout {
+  claim result.game.duel.secret(:human).original == password and result.rival == rival
   claim every side: Side { result.game.duel.secret(side).edits_left == budget }
 
   duel = Duel(opening.club.keypad(), password, opening.computer_password, budget)
-  Bout { game: Game(duel), rng: opening.rng }
+  Bout { game: Game(duel), rival, rng: opening.rng }
 }
 
 pub fn Bout.human_view(self) -> View {
@@ -54,12 +56,12 @@ pub fn Bout.play_computer(edit self) -> (Move, Event) {
   require @game.duel.turn == :computer
 
   // The computer is only ever shown its own view.
-  claim before computer.choose_move(view, _) {
+  claim before computer.choose_move(view, _, _) {
     last Game.view(_, side) returned seen and side == :computer and seen == view
   }
 
   // Its move, and its later random numbers, come from that view and its random numbers alone.
-  claim identical((result.0, @rng), decide((old @game).view(:computer), old @rng))
+  claim identical((result.0, @rng), decide((old @game).view(:computer), @rival, old @rng))
 
   // The move that's reported is the one that's played.
   claim (old @game).after(result.0) == (@game, result.1)
@@ -80,15 +82,15 @@ pub fn Bout.play_computer(edit self) -> (Move, Event) {
     }
   }
 
-  (move, rng) = decide(@game.view(:computer), @rng)
+  (move, rng) = decide(@game.view(:computer), @rival, @rng)
   @rng = rng
   event = @game.play(move) catch _ { panic("the computer only makes legal moves") }
   (move, event)
 }
 
 // Returns the computer's move, and its random numbers as they are afterward.
-fn decide(view: View, take rng: Rng) -> (Move, Rng) {
-  move = computer.choose_move(view, edit rng)
+fn decide(view: View, rival: Rival, take rng: Rng) -> (Move, Rng) {
+  move = computer.choose_move(view, rival, edit rng)
   (move, rng)
 }
 
@@ -98,16 +100,17 @@ fn decide(view: View, take rng: Rng) -> (Move, Rng) {
 // A refused move changes nothing, by play_human's claim, so leaving those out loses no bout.
 pub fn computer_plays_blind(
   opening: Opening,
+  rival: Rival,
   budget: Size,
   passwords: (Word, Word),
   moves: [(Move, Move)],
 ) -> Bool fails nothing {
   claim result
 
-  var a = Bout(opening, passwords.0, budget), b = Bout(opening, passwords.1, budget)
+  var a = Bout(opening, rival, passwords.0, budget), b = Bout(opening, rival, passwords.1, budget)
   var moves_made = 0
   while a.game.duel.winner() is none and b.game.duel.winner() is none {
-    invariant identical(a.rng, b.rng)
+    invariant identical(a.rng, b.rng) and a.rival == b.rival
     invariant a.game.duel.winner() != b.game.duel.winner() or a.game.looks_like(b.game, :computer)
 
     spec (game_a, game_b) = (a.game, b.game)

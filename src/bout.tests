@@ -8,8 +8,9 @@ test "a seed settles the clubhouse and the computer's password" {
 }
 
 test "the computer answers alike, whatever the player's password and refused moves" {
+  rival = each(Rival.all)
   answers = [("glub", 0), ("zoga48", 2)].map(((password, refusals)) => {
-    var bout = Bout(Opening(2), spelled(password), 6)
+    var bout = Bout(Opening(2), rival, spelled(password), 6)
     for _ in 0..refusals {
       expect bout.play_human(:impose(Rule { demand: :palindrome })) fails :too_early
     }

@@ -4,6 +4,7 @@ import ./appraisal { Appraisal, appraise_rules, draw_suspects }
 import ./duel { Warmth, is_open, warmth_at }
 import ./key { Kind, kind_of }
 import ./keypad { Keypad }
+import ./rival { Rival }
 import ./rule { Rule }
 import ./view { Move, View }
 import ./word { Word, edit_distance }
@@ -18,10 +19,13 @@ const cost_per_round_of_age = 0.13
 const cost_of_reusing_a_form = 0.4
 const whim = 0.25
 
+// This is so large that the rookie only guesses when it's nearly sure.
+const rookie_whim = 4.0
+
 const guesses_tried = 12
 const witness_count = 300
 
-pub fn choose_move(view: View, edit rng: Rng) -> Move uses nothing {
+pub fn choose_move(view: View, rival: Rival, edit rng: Rng) -> Move uses nothing {
   claim (result is :repair(_)) == view.must_repair
 
   // No allowed word is cheaper than its repair, and it only tries a rule that's open, that its
@@ -55,7 +59,13 @@ pub fn choose_move(view: View, edit rng: Rng) -> Move uses nothing {
   for appraisal in appraise_rules(view, edit rng) {
     invariant every (rule, _) in scored { rule.allows(view.password) and is_open(rule, view.round) }
 
-    scored.push((appraisal.rule, score_rule(appraisal, view) + whim * rng.float()))
+    score = match rival {
+      // It tries any rule that might hurt, without asking how much, or what it gives away.
+      :rookie => style_points(appraisal.rule, view) + rookie_whim * rng.float()
+      :regular => score_rule(appraisal, view) + whim * rng.float()
+    }
+
+    scored.push((appraisal.rule, score))
   }
 
   if scored.max_by(((_, score)) => score) is some((rule, score)) and score > guess_score {

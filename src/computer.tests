@@ -21,21 +21,24 @@ test "it makes a cheapest repair" {
   var book = Rulebook(small_keypad), rng = random.new(each(0..5))
   book.add(typed("contain 7"))
   book.add(typed("palindrome"))
-  expect choose_move(view_of(book, "abba", book.allowed), edit rng) == :repair(spelled("ab7ba"))
+  expect choose_move(view_of(book, "abba", book.allowed), each(Rival.all), edit rng)
+    == :repair(spelled("ab7ba"))
 }
 
-test "it picks the rule that hurts every suspect" {
+test "the regular picks the rule that hurts every suspect" {
   book = Rulebook(Keypad("aobl47"))
   var rng = random.new(each(0..5))
   suspects = book.allowed.filter(word => not word.keys().has('l'))
-  expect choose_move(view_of(book, "ball", suspects), edit rng) == :impose(typed("contain l"))
+  expect choose_move(view_of(book, "ball", suspects), :regular, edit rng)
+    == :impose(typed("contain l"))
 }
 
 test "it guesses when there's one suspect left" {
   book = Rulebook(small_keypad)
   var rng = random.new(each(0..5))
   suspects = [spelled("abba")]
-  expect choose_move(view_of(book, "ball", suspects), edit rng) == :guess(spelled("abba"))
+  expect choose_move(view_of(book, "ball", suspects), each(Rival.all), edit rng)
+    == :guess(spelled("abba"))
 }
 
 test "it takes a certain win, however dear a repair it could force" {
@@ -43,7 +46,7 @@ test "it takes a certain win, however dear a repair it could force" {
   var rng = random.new(each(0..5))
   suspects = [spelled("777777")]
   view = View { ..view_of(book, "ball", suspects), rival_edits_left: 6 }
-  expect choose_move(view, edit rng) == :guess(spelled("777777"))
+  expect choose_move(view, each(Rival.all), edit rng) == :guess(spelled("777777"))
 }
 
 test "it starts with a word that can be said aloud" (seed: u32) {
@@ -57,18 +60,25 @@ test "it starts with a word that can be said aloud" (seed: u32) {
 
 type Budget = Int where 0 <= it <= 30
 
-test "the referee accepts all its moves, and a duel with itself ends" (seed: u32, budget: Budget) {
+test "the referee accepts all its moves, and a duel with itself ends" (
+  seed: u32,
+  budget: Budget,
+  rival: Rival,
+) {
   var rng = random.new(seed)
   words = small_keypad.passwords()
   human = words[rng.below(words.size)]
   var game = Game(Duel(small_keypad, human, invent_password(small_keypad, edit rng), budget))
   while game.duel.winner() is none {
-    move = choose_move(game.view(game.duel.turn), edit rng)
+    move = choose_move(game.view(game.duel.turn), rival, edit rng)
     _ = game.play(move)
   }
 }
 
-test "it plays the same against two passwords until an announcement tells them apart" (seed: u32) {
+test "it plays the same against two passwords until an announcement tells them apart" (
+  seed: u32,
+  rival: Rival,
+) {
   var games =
     ["abba7", "abbb7"].map(human => Game(Duel(small_keypad, spelled(human), spelled("ball"), 6)))
   var rngs = [random.new(seed), random.new(seed)]
@@ -77,10 +87,22 @@ test "it plays the same against two passwords until an announcement tells them a
     var moves = List<Move>()
     for i in 0..2 {
       _ = games[i].play(:guess(spelled("7777")))
-      moves.push(choose_move(games[i].view(Side.computer), edit rngs[i]))
+      moves.push(choose_move(games[i].view(Side.computer), rival, edit rngs[i]))
       _ = games[i].play(moves[i])
     }
 
     expect moves[0] == moves[1]
   }
+}
+
+test "the rookie still fights: its rules break some suspect, though seldom all of them" {
+  book = Rulebook(small_keypad)
+  suspects = book.allowed.filter(word => not word.keys().has('l'))
+  var rng = random.new(1)
+  broken = List.filled_by(20, _ => {
+    move = choose_move(view_of(book, "ball", suspects), :rookie, edit rng)
+    suspects.count(word => move is :impose(rule) and not rule.allows(word))
+  })
+
+  expect not broken.has(0) and broken.count(count => count == suspects.size) < 10
 }

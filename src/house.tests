@@ -7,6 +7,7 @@ import ./game { Game }
 import ./helpers { small_keypad, spelled, typed, wild_move }
 import ./hints { hint }
 import ./narration { prompt }
+import ./rival { Rival }
 import ./rulebook { Retired }
 
 // The victim's glub has just been broken, and its only repair of one edit would be glub7.
@@ -31,7 +32,7 @@ test "a retired word isn't priced, hinted or accepted as a repair" {
 
 test "the computer pays to get around a retired word too" {
   var game = glub_broken(:computer, 2), rng = random.new(1)
-  move = choose_move(game.view(:computer), edit rng)
+  move = choose_move(game.view(:computer), each(Rival.all), edit rng)
   expect game.play(move) == :repaired(:computer, 2)
 }
 

@@ -223,3 +223,26 @@ test "the ending's columns line up with a budget of ten digits" with scenarios {
     """
   expect_duel(["glub7", "quit"], ["\n{histories}\n"], options: "--edits 9999999999")
 }
+
+test "every rival starts with the seed's password, and is named for a replay" with scenarios {
+  scenarios.run(main, autostart: false, () => {
+    rival = each(Rival.all.filter(other => other != :regular))
+    output = run_command("--seed 2 --rival {rival.name}", input: "glub7\nquit").stdout
+    expect output.contains("  YOU        COMPUTER\n  glub7      bulbo4\n  glub7      bulbo4\n")
+    expect output.lines().last() == "  --seed 2 --edits 6 --rival {rival.name}"
+  })
+}
+
+test "naming the regular prints just what leaving it out does" with scenarios {
+  scenarios.run(main, autostart: false, () => {
+    input = "glub7\ncontain g\nend digit\nquit"
+    expect run_command("--seed 2 --rival regular", input) == run_command("--seed 2", input)
+  })
+}
+
+test "an unknown rival is a usage error" with scenarios {
+  scenarios.run(main, autostart: false, () => {
+    run = run_command("--rival boss", input: "glub7")
+    expect run.exit_code == 2 and run.stdout == "" and run.stderr.contains("rookie")
+  })
+}

@@ -11,6 +11,7 @@ import ./hints
 import ./keypad { Misspelling }
 import ./narration
 import ./refusals
+import ./rival { Rival }
 import ./rulebook { BrokenRule, Retired }
 import ./secret { TooCostly }
 import ./view { Move }
@@ -20,11 +21,12 @@ import ./wording { NotARule }
 // Hints depend on the player's password, so they have random numbers of their own.
 type Session { club: Clubhouse, bout: Bout, hint_rng: Rng }
 
-pub fn run(seed: Int, budget: Size) {
+pub fn run(seed: Int, budget: Size, rival: Rival) {
   // There's one bout, and all that it gets from the player is the password that they chose.
   claim Bout.new.calls.size <= 1
-  claim before Bout.new(given, word, edits) {
+  claim before Bout.new(given, met, word, edits) {
     identical(given, Opening(seed))
+      and met == rival
       and edits == budget
       and last ask_for_password returned chosen
       and chosen == word
@@ -35,12 +37,13 @@ pub fn run(seed: Int, budget: Size) {
   Console.print(narration.welcome(club, budget))
   password = ask_for_password(club) else return
 
-  bout = Bout(opening, password, budget)
+  bout = Bout(opening, rival, password, budget)
   var session = Session { club, bout, hint_rng: random.stream(seed, 1) }
   session.play_duel()
   Console.print(ending(session.bout.game.duel, club))
   Console.print("\nTo replay this duel, or to set it for a friend, use:")
-  Console.print("  --seed {seed} --edits {budget}")
+  rival_option = if rival == :regular { "" } else { " --rival {rival.name}" }
+  Console.print("  --seed {seed} --edits {budget}{rival_option}")
 }
 
 // Returns the next line that isn't blank, in lower case, or none if the input has ended.

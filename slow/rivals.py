@@ -1,0 +1,67 @@
+#!/usr/bin/env python3
+"""Measures how often two players who follow the hints beat each rival, for README.md's table.
+
+Run it as `PROGRAM=tmp/main slow/rivals.py`. It plays seeds 0 to 199, or 200 from the one given.
+"""
+import os
+import random
+import re
+import sys
+from concurrent.futures import ThreadPoolExecutor
+
+sys.path.insert(0, os.path.join(os.path.dirname(__file__), "..", "test"))
+from door import Door, is_prompted
+from referee import KINDS
+
+SHAPES = ("cvcv", "cvcd", "cvcvc", "ccvcd", "cvcvd", "cvccv", "vcvcd", "cvcvcd", "cvccvd", "cvcvdd")
+
+
+def at_random(ideas, rng):
+    return rng.choice(ideas)
+
+
+def most_broken(ideas, _rng):
+    return max(ideas, key=lambda idea: idea[1])
+
+
+def sayable_word(keys, rng):
+    by_initial = {kind[0]: re.findall(pattern, keys) for kind, pattern in KINDS.items()}
+    return "".join(rng.choice(by_initial[initial]) for initial in rng.choice(SHAPES))
+
+
+def choose_move(door, pick, rng):
+    title, *rows = door.say("suspects").split("\n\n")[0].splitlines()
+    suspects = " ".join(rows).split() or [title.split()[-1].rstrip(".")]
+    if len(suspects) > 3:
+        hints = re.findall(r"^  (.+?)  +(\d+)% of suspects +([\d,]+)$", door.say("hint"), re.M)
+        ideas = [(rule, int(percent)) for rule, percent, cover in hints if int(cover.replace(",", "")) > 3]
+        if ideas:
+            return pick(ideas, rng)[0]
+    return "guess " + rng.choice(suspects)
+
+
+def is_won(seed, rival, pick):
+    rng, door = random.Random(seed), Door("--seed", seed, "--rival", rival)
+    text = door.say(sayable_word("".join(re.findall(r"\[(.)\]", door.read())), rng))
+    while is_prompted(text):
+        if is_prompted(text, "Repair "):
+            text = door.say(rng.choice(door.say("hint").splitlines()[1].split()))
+        else:
+            text = door.say(choose_move(door, pick, rng))
+    assert door.wait() == 0
+    return "=== You win!" in text
+
+
+def count_wins(rival, pick, seeds):
+    with ThreadPoolExecutor(os.cpu_count()) as pool:
+        return sum(pool.map(lambda seed: is_won(seed, rival, pick), seeds))
+
+
+if __name__ == "__main__":
+    first = int(sys.argv[1]) if len(sys.argv) > 1 else 0
+    wins = {}
+    for rival in ("rookie", "regular"):
+        for pick in (at_random, most_broken):
+            wins[rival, pick] = count_wins(rival, pick, range(first, first + 200))
+            print(f"{rival:10}{pick.__name__:13}{wins[rival, pick]:4} of 200", flush=True)
+    assert 110 <= wins["rookie", at_random] <= 180
