@@ -5,19 +5,35 @@ import ./clubhouse { Clubhouse }
 import ./computer
 import ./duel { Duel, Event, Side }
 import ./game { Game, games_stay_alike, view_hides_rival_password }
+import ./house { House }
 import ./rival { Rival }
+import ./shape { is_sayable }
 import ./view { Move, View }
 import ./word { Word, edit_distance }
 
-// What the seed settles before the player has a password.
-pub type Opening { pub readonly club: Clubhouse, computer_password: Word, rng: Rng }
+// What the seed and any earlier duels settle before the player has a password.
+pub type Opening {
+  pub readonly club: Clubhouse,
+  pub readonly house: House,
+  computer_password: Word,
+  rng: Rng,
+}
+  claim @house.admits(@computer_password)
 
-pub fn Opening.new(seed: Int) -> Opening {
+pub fn Opening.new(seed: Int, duels_played: Size = 0, house: House = House {}) -> Opening {
+  claim result.house == house
+
   var rng = random.new(seed)
   club = Clubhouse.all[rng.below(Clubhouse.all.size)]
-  computer_password = computer.invent_password(club.keypad(), edit rng)
-  Opening { club, computer_password, rng }
+
+  // Stream 1 is for the hints.
+  if duels_played > 0 { rng = random.stream(seed, 1 + duels_played) }
+  computer_password = computer.choose_password(club.keypad(), house, edit rng)
+  Opening { club, house, computer_password, rng }
 }
+
+// Whether the house left the computer no word that it can say aloud.
+pub fn Opening.is_tongue_tied(self) -> Bool { not is_sayable(@computer_password) }
 
 pub type Bout { pub readonly game: Game, pub readonly rival: Rival, rng: Rng }
   claim every method { @rival == old @rival }
@@ -27,10 +43,12 @@ pub type Bout { pub readonly game: Game, pub readonly rival: Rival, rng: Rng }
   }
 
 pub fn Bout.new(opening: Opening, rival: Rival, password: Word, budget: Size) -> Bout {
+  proved require opening.house.admits(password)
+  claim result.game.duel.book.house == opening.house
   claim result.game.duel.secret(:human).original == password and result.rival == rival
   claim every side: Side { result.game.duel.secret(side).edits_left == budget }
 
-  duel = Duel(opening.club.keypad(), password, opening.computer_password, budget)
+  duel = Duel(opening.club.keypad(), password, opening.computer_password, budget, opening.house)
   Bout { game: Game(duel), rival, rng: opening.rng }
 }
 
@@ -105,6 +123,7 @@ pub fn computer_plays_blind(
   passwords: (Word, Word),
   moves: [(Move, Move)],
 ) -> Bool fails nothing {
+  require opening.house.admits(passwords.0) and opening.house.admits(passwords.1)
   claim result
 
   var a = Bout(opening, rival, passwords.0, budget), b = Bout(opening, rival, passwords.1, budget)

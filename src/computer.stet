@@ -2,10 +2,12 @@
 import random { Rng }
 import ./appraisal { Appraisal, appraise_rules, draw_suspects }
 import ./duel { Warmth, is_open, warmth_at }
-import ./key { Kind, kind_of }
+import ./house { House }
 import ./keypad { Keypad }
 import ./rival { Rival }
 import ./rule { Rule }
+import ./rulebook { Rulebook }
+import ./shape { has_shape, keys_for, shapes }
 import ./view { Move, View }
 import ./word { Word, edit_distance }
 import ./wording { form_of, strangest_round }
@@ -120,16 +122,24 @@ fn bits_learned(guess: Word, witnesses: [Word]) -> F64 {
   shares.sum(share => -share * share.log2())
 }
 
-// Shapes that can be said aloud, where c is a consonant, v a vowel and d a digit.
-const shapes = [
-  "cvcd", "vcvd", "cvcvd", "cvccv", "dcvcv", "cvcdd", "vcvcd", "cvvcd", "cvdcv", "cvcvcd", "cvccvd",
-  "cvcvdd", "dcvcvc", "vcvdcv", "cvcvcv",
-]
+// The word can be said aloud, unless the house admits none that can.
+pub fn choose_password(keypad: Keypad, house: House, edit rng: Rng) -> Word uses nothing {
+  claim house.admits(result)
+
+  invented = invent_password(keypad, edit rng)
+  if house.admits(invented) { return invented }
+
+  allowed = Rulebook(keypad, house).allowed
+  open_shapes = shapes.filter(shape => allowed.any(word => has_shape(word, shape)))
+  shape = rng.choice(open_shapes) else return allowed[rng.below(allowed.size)]
+  words = allowed.filter(word => has_shape(word, shape))
+  words[rng.below(words.size)]
+}
 
 pub fn invent_password(keypad: Keypad, edit rng: Rng) -> Word {
   var word = Word.empty()
   for initial in shapes[rng.below(shapes.size)].bytes {
-    keys = keypad.keys.filter(key => kind_of(key).name[0] == initial)
+    keys = keys_for(initial, keypad)
     word = word.followed_by(keys[rng.below(keys.size)])
   }
 

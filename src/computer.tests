@@ -2,7 +2,8 @@ import ./clubhouse { Clubhouse }
 import ./duel { Duel, Side }
 import ./game { Game }
 import ./helpers { small_keypad, spelled, typed }
-import ./rulebook { Rulebook }
+import ./key { kind_of }
+import ./shape { is_sayable }
 
 fn view_of(book: Rulebook, password: Str, suspects: [Word]) -> View {
   View {
@@ -56,6 +57,20 @@ test "it starts with a word that can be said aloud" (seed: u32) {
     expect kinds.has(:vowel) and kinds.has(:consonant)
     expect every i in 2..kinds.size { kinds[i - 2] != kinds[i] or kinds[i - 1] != kinds[i] }
   }
+}
+
+test "under house rules, it finds the last word that can be said aloud, and then any" (seed: u32) {
+  var rng = random.new(seed)
+  var house = House {
+    rules: ["start digit", "length 5"].map(typed),
+    retired: ["7baba", "7bala", "7laba"].map(spelled),
+  }
+
+  expect choose_password(small_keypad, house, edit rng) == spelled("7lala")
+
+  house.retired.push(spelled("7lala"))
+  word = choose_password(small_keypad, house, edit rng)
+  expect word.length == 5 and word.keys()[0] == '7' and not is_sayable(word)
 }
 
 type Budget = Int where 0 <= it <= 30
