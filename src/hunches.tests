@@ -1,0 +1,35 @@
+import random
+import ./duel { Duel }
+import ./game { Game }
+import ./helpers { any_of, small_keypad, spelled, typed, wild_move }
+
+expect appeal(spelled("bal7")) > appeal(spelled("bala")) > appeal(spelled("bllb")) > 0.0
+
+test "a repair is put down to the word that needed all of its edits" {
+  var book = Rulebook(small_keypad)
+  book.add(typed("not contain l"))
+  before = ["ball", "l777"].map(text => Hunch { word: spelled(text), weight: 1.0 })
+  after = odds(hunches_after(before, :repaired(:human, 2), book), 1_000)
+  from_ball = after.filter(hunch => hunch.word.distance_to(spelled("ball")) == 2)
+  expect 0.98 < from_ball.sum(hunch => hunch.weight) < 1.0
+}
+
+test "thinning keeps the likely words, and the chances still add up" {
+  few = odds(first_hunches(small_keypad.passwords()), 100)
+  expect few.size <= 100 and few.any(hunch => hunch.word == spelled("bal7"))
+  expect (few.sum(hunch => hunch.weight) - 1.0).abs() <= 0.005
+}
+
+test "while none has to be dropped, there's a hunch for each suspect and no other" (seed: u32) {
+  var rng = random.new(seed)
+  keypad = Keypad("al7")
+  words = keypad.passwords()
+  var game = Game(Duel(keypad, any_of(words, edit rng), any_of(words, edit rng), 8))
+  var hunches = first_hunches(words)
+  while game.duel.winner() is none {
+    event = game.play(wild_move(game.view(game.duel.turn), edit rng)) catch _ { continue }
+    hunches = hunches_after(hunches, event, game.duel.book)
+    expect Set.of(hunches.map(hunch => hunch.word)) == Set.of(game.view(:computer).suspects)
+    expect hunches.all(hunch => hunch.weight > 0.0)
+  }
+}
