@@ -60,8 +60,9 @@ def count_wins(rival, pick, seeds):
 if __name__ == "__main__":
     first = int(sys.argv[1]) if len(sys.argv) > 1 else 0
     wins = {}
-    for rival in ("rookie", "regular"):
+    for rival in ("rookie", "regular", "champion"):
         for pick in (at_random, most_broken):
             wins[rival, pick] = count_wins(rival, pick, range(first, first + 200))
             print(f"{rival:10}{pick.__name__:13}{wins[rival, pick]:4} of 200", flush=True)
     assert 110 <= wins["rookie", at_random] <= 180
+    assert wins["champion", most_broken] <= 45

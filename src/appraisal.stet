@@ -31,6 +31,17 @@ pub fn appraise_rules(view: View, edit rng: Rng) -> List<Appraisal> {
   }
 
   drawn = draw_suspects(view.suspects, victim_count, edit rng)
+  appraise_against(drawn, view, edit rng)
+}
+
+// Takes the rival's password to be any one of `drawn`.
+pub fn appraise_against(drawn: [Word], view: View, edit rng: Rng) -> List<Appraisal> {
+  claim every appraisal in result {
+    appraisal.rule.allows(view.password)
+      and is_open(appraisal.rule, view.round)
+      and any word in drawn { not appraisal.rule.allows(word) }
+  }
+
   victims = drawn.map(word => Victim(word, view.book.allowed))
   crowd = rng.sample(view.cover, crowd_count)
   rules_obeyed_by(view.password, view.book.keypad)

@@ -1,8 +1,8 @@
-// A game against the computer. The computer's random numbers are private to this module, so that
-// code which has the player's password can't stir it into them.
+// A game against the computer. The computer's mind and random numbers are private to this module,
+// so that code which has the player's password can't stir it into them.
 import random { Rng }
 import ./clubhouse { Clubhouse }
-import ./computer
+import ./computer { Mind }
 import ./duel { Duel, Event, Side }
 import ./game { Game, games_stay_alike, view_hides_rival_password }
 import ./house { House }
@@ -35,8 +35,13 @@ pub fn Opening.new(seed: Int, duels_played: Size = 0, house: House = House {}) -
 // Whether the house left the computer no word that it can say aloud.
 pub fn Opening.is_tongue_tied(self) -> Bool { not is_sayable(@computer_password) }
 
-pub type Bout { pub readonly game: Game, pub readonly rival: Rival, rng: Rng }
-  claim every method { @rival == old @rival }
+pub type Bout { pub readonly game: Game, mind: Mind, rng: Rng }
+  // The computer's mind only changes by hearing the announcement of a move.
+  claim every method {
+    identical(@mind, old @mind)
+      or (@game.duel.events.last() is some(event)
+        and identical(@mind, (old @mind).after(event, @game.duel.book)))
+  }
   // Nothing else draws the computer's random numbers, or takes its turn.
   claim every method except [play_computer] {
     identical(@rng, old @rng) and (old @game.duel.turn == :human or @game == old @game)
@@ -45,11 +50,13 @@ pub type Bout { pub readonly game: Game, pub readonly rival: Rival, rng: Rng }
 pub fn Bout.new(opening: Opening, rival: Rival, password: Word, budget: Size) -> Bout {
   proved require opening.house.admits(password)
   claim result.game.duel.book.house == opening.house
-  claim result.game.duel.secret(:human).original == password and result.rival == rival
+  claim result.game.duel.secret(:human).original == password
+  claim identical(result.mind, Mind(rival, result.game.duel.book.allowed))
   claim every side: Side { result.game.duel.secret(side).edits_left == budget }
 
   duel = Duel(opening.club.keypad(), password, opening.computer_password, budget, opening.house)
-  Bout { game: Game(duel), rival, rng: opening.rng }
+  mind = Mind(rival, duel.book.allowed)
+  Bout { game: Game(duel), mind, rng: opening.rng }
 }
 
 pub fn Bout.human_view(self) -> View {
@@ -63,11 +70,14 @@ pub fn Bout.play_human(edit self, move: Move) -> Event {
   claim succeeds == (old @game).permits(move)
   claim if succeeds {
     (old @game).after(move) == (@game, result)
+      and identical(@mind, (old @mind).after(result, @game.duel.book))
   } else {
     identical(self, old self)
   }
 
-  @game.play(move)
+  event = @game.play(move)
+  @mind = @mind.after(event, @game.duel.book)
+  event
 }
 
 pub fn Bout.play_computer(edit self) -> (Move, Event) {
@@ -78,8 +88,9 @@ pub fn Bout.play_computer(edit self) -> (Move, Event) {
     last Game.view(_, side) returned seen and side == :computer and seen == view
   }
 
-  // Its move, and its later random numbers, come from that view and its random numbers alone.
-  claim identical((result.0, @rng), decide((old @game).view(:computer), @rival, old @rng))
+  // Its move and later random numbers come from that view, its mind and its random numbers alone.
+  claim identical((result.0, @rng), decide((old @game).view(:computer), old @mind, old @rng))
+  claim identical(@mind, (old @mind).after(result.1, @game.duel.book))
 
   // The move that's reported is the one that's played.
   claim (old @game).after(result.0) == (@game, result.1)
@@ -100,15 +111,16 @@ pub fn Bout.play_computer(edit self) -> (Move, Event) {
     }
   }
 
-  (move, rng) = decide(@game.view(:computer), @rival, @rng)
+  (move, rng) = decide(@game.view(:computer), @mind, @rng)
   @rng = rng
   event = @game.play(move) catch _ { panic("the computer only makes legal moves") }
+  @mind = @mind.after(event, @game.duel.book)
   (move, event)
 }
 
 // Returns the computer's move, and its random numbers as they are afterward.
-fn decide(view: View, rival: Rival, take rng: Rng) -> (Move, Rng) {
-  move = computer.choose_move(view, rival, edit rng)
+fn decide(view: View, mind: Mind, take rng: Rng) -> (Move, Rng) {
+  move = computer.choose_move(view, mind, edit rng)
   (move, rng)
 }
 
@@ -129,7 +141,7 @@ pub fn computer_plays_blind(
   var a = Bout(opening, rival, passwords.0, budget), b = Bout(opening, rival, passwords.1, budget)
   var moves_made = 0
   while a.game.duel.winner() is none and b.game.duel.winner() is none {
-    invariant identical(a.rng, b.rng) and a.rival == b.rival
+    invariant identical(a.rng, b.rng) and identical(a.mind, b.mind)
     invariant a.game.duel.winner() != b.game.duel.winner() or a.game.looks_like(b.game, :computer)
 
     spec (game_a, game_b) = (a.game, b.game)

@@ -1,8 +1,10 @@
-// The computer player. All that it's given is its own view of the game.
+// The computer player. All that it's given is its own view of the game, and the announcements.
 import random { Rng }
 import ./appraisal { Appraisal, appraise_rules, draw_suspects }
-import ./duel { Warmth, is_open, warmth_at }
+import ./champion
+import ./duel { Event, Warmth, is_open, warmth_at }
 import ./house { House }
+import ./hunches { Hunch, first_hunches, hunches_after }
 import ./keypad { Keypad }
 import ./rival { Rival }
 import ./rule { Rule }
@@ -27,7 +29,23 @@ const rookie_whim = 4.0
 const guesses_tried = 12
 const witness_count = 300
 
-pub fn choose_move(view: View, rival: Rival, edit rng: Rng) -> Move uses nothing {
+// A rival, with what it keeps in mind from one turn to the next.
+pub type Mind = rookie | regular | champion(List<Hunch>)
+
+pub fn Mind.new(rival: Rival, suspects: [Word]) -> Mind {
+  match rival {
+    :rookie => :rookie
+    :regular => :regular
+    :champion => :champion(first_hunches(suspects))
+  }
+}
+
+// `book` is the rulebook as it stands just after the event.
+pub fn Mind.after(self, event: Event, book: Rulebook) -> Mind uses nothing {
+  if self is :champion(hunches) { :champion(hunches_after(hunches, event, book)) } else { self }
+}
+
+pub fn choose_move(view: View, mind: Mind, edit rng: Rng) -> Move uses nothing {
   claim (result is :repair(_)) == view.must_repair
 
   // No allowed word is cheaper than its repair, and it only tries a rule that's open, that its
@@ -53,18 +71,20 @@ pub fn choose_move(view: View, rival: Rival, edit rng: Rng) -> Move uses nothing
     }
   }
 
-  if view.must_repair { return :repair(choose_repair(view, edit rng)) }
+  if view.must_repair { return :repair(choose_repair(view, mind, edit rng)) }
   if view.suspects is [only] { return :guess(only) }
+  if mind is :champion(hunches) { return champion.rule_or_guess(view, hunches, edit rng) }
 
   (guess, guess_score) = best_guess(view.suspects, edit rng)
   var scored = List<(Rule, F64)>()
   for appraisal in appraise_rules(view, edit rng) {
     invariant every (rule, _) in scored { rule.allows(view.password) and is_open(rule, view.round) }
 
-    score = match rival {
+    score = if mind is :rookie {
       // It tries any rule that might hurt, without asking how much, or what it gives away.
-      :rookie => style_points(appraisal.rule, view) + rookie_whim * rng.float()
-      :regular => score_rule(appraisal, view) + whim * rng.float()
+      style_points(appraisal.rule, view) + rookie_whim * rng.float()
+    } else {
+      score_rule(appraisal, view) + whim * rng.float()
     }
 
     scored.push((appraisal.rule, score))
@@ -77,8 +97,9 @@ pub fn choose_move(view: View, rival: Rival, edit rng: Rng) -> Move uses nothing
   }
 }
 
-fn choose_repair(view: View, edit rng: Rng) -> Word {
+fn choose_repair(view: View, mind: Mind, edit rng: Rng) -> Word {
   cheapest = view.book.cheapest_repairs(view.password).words
+  if mind is :champion(hunches) { return champion.safest_repair(cheapest, view, hunches) }
   cheapest[rng.below(cheapest.size)]
 }
 

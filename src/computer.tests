@@ -18,11 +18,15 @@ fn view_of(book: Rulebook, password: Str, suspects: [Word]) -> View {
   }
 }
 
+fn move_of(view: View, rival: Rival, edit rng: Rng) -> Move {
+  choose_move(view, Mind(rival, view.suspects), edit rng)
+}
+
 test "it makes a cheapest repair" {
   var book = Rulebook(small_keypad), rng = random.new(each(0..5))
   book.add(typed("contain 7"))
   book.add(typed("palindrome"))
-  expect choose_move(view_of(book, "abba", book.allowed), each(Rival.all), edit rng)
+  expect move_of(view_of(book, "abba", book.allowed), each(Rival.all), edit rng)
     == :repair(spelled("ab7ba"))
 }
 
@@ -30,15 +34,14 @@ test "the regular picks the rule that hurts every suspect" {
   book = Rulebook(Keypad("aobl47"))
   var rng = random.new(each(0..5))
   suspects = book.allowed.filter(word => not word.keys().has('l'))
-  expect choose_move(view_of(book, "ball", suspects), :regular, edit rng)
-    == :impose(typed("contain l"))
+  expect move_of(view_of(book, "ball", suspects), :regular, edit rng) == :impose(typed("contain l"))
 }
 
 test "it guesses when there's one suspect left" {
   book = Rulebook(small_keypad)
   var rng = random.new(each(0..5))
   suspects = [spelled("abba")]
-  expect choose_move(view_of(book, "ball", suspects), each(Rival.all), edit rng)
+  expect move_of(view_of(book, "ball", suspects), each(Rival.all), edit rng)
     == :guess(spelled("abba"))
 }
 
@@ -47,7 +50,7 @@ test "it takes a certain win, however dear a repair it could force" {
   var rng = random.new(each(0..5))
   suspects = [spelled("777777")]
   view = View { ..view_of(book, "ball", suspects), rival_edits_left: 6 }
-  expect choose_move(view, each(Rival.all), edit rng) == :guess(spelled("777777"))
+  expect move_of(view, each(Rival.all), edit rng) == :guess(spelled("777777"))
 }
 
 test "it starts with a word that can be said aloud" (seed: u32) {
@@ -85,7 +88,7 @@ test "the referee accepts all its moves, and a duel with itself ends" (
   human = words[rng.below(words.size)]
   var game = Game(Duel(small_keypad, human, invent_password(small_keypad, edit rng), budget))
   while game.duel.winner() is none {
-    move = choose_move(game.view(game.duel.turn), rival, edit rng)
+    move = move_of(game.view(game.duel.turn), rival, edit rng)
     _ = game.play(move)
   }
 }
@@ -102,7 +105,7 @@ test "it plays the same against two passwords until an announcement tells them a
     var moves = List<Move>()
     for i in 0..2 {
       _ = games[i].play(:guess(spelled("7777")))
-      moves.push(choose_move(games[i].view(Side.computer), rival, edit rngs[i]))
+      moves.push(move_of(games[i].view(Side.computer), rival, edit rngs[i]))
       _ = games[i].play(moves[i])
     }
 
@@ -115,7 +118,7 @@ test "the rookie still fights: its rules break some suspect, though seldom all o
   suspects = book.allowed.filter(word => not word.keys().has('l'))
   var rng = random.new(1)
   broken = List.filled_by(20, _ => {
-    move = choose_move(view_of(book, "ball", suspects), :rookie, edit rng)
+    move = move_of(view_of(book, "ball", suspects), :rookie, edit rng)
     suspects.count(word => move is :impose(rule) and not rule.allows(word))
   })
 

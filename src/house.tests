@@ -1,6 +1,6 @@
 import random
 import ./clubhouse { Clubhouse }
-import ./computer { choose_move }
+import ./computer { Mind, choose_move }
 import ./duel { Duel, Side }
 import ./ending { ending }
 import ./game { Game }
@@ -32,7 +32,11 @@ test "a retired word isn't priced, hinted or accepted as a repair" {
 
 test "the computer pays to get around a retired word too" {
   var game = glub_broken(:computer, 2), rng = random.new(1)
-  move = choose_move(game.view(:computer), each(Rival.all), edit rng)
+  move = choose_move(
+    game.view(:computer),
+    Mind(each(Rival.all), game.view(:computer).suspects),
+    edit rng,
+  )
   expect game.play(move) == :repaired(:computer, 2)
 }
 

@@ -1,3 +1,3 @@
 // Who the computer plays as, from the weakest to the strongest.
 
-pub type Rival = rookie | regular
+pub type Rival = rookie | regular | champion
