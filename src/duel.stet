@@ -121,6 +121,18 @@ pub fn Duel.winner(self) -> Side? {
   if @stage is :bankrupt | :unmasked { @turn.rival() } else { none }
 }
 
+// The passwords that the ending shows. They're nobody's secret once the duel is over.
+pub fn Duel.revealed_passwords(self) -> List<Word> {
+  proved require @winner() is not none
+  claim every word: Word { result.has(word) == @was_held(word) }
+
+  @secret(:human).history() + @secret(:computer).history()
+}
+
+pub spec fn Duel.was_held(self, word: Word) -> Bool {
+  @active.has_been(word) or @waiting.has_been(word)
+}
+
 spec fn Duel.has_secrets_of(self, other: Duel) -> Bool {
   every side: Side { @secret(side) == other.secret(side) }
 }

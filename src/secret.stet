@@ -26,6 +26,16 @@ pub fn Secret.new(password: Word, budget: Size) -> Secret {
   Secret { original: password, repairs: [], password, budget, edits_left: budget }
 }
 
+pub fn Secret.history(self) -> List<Word> {
+  claim every word: Word { result.has(word) == @has_been(word) }
+
+  [@original] + @repairs.map(repair => repair.to)
+}
+
+pub spec fn Secret.has_been(self, word: Word) -> Bool {
+  word == @original or any repair in @repairs { repair.to == word }
+}
+
 pub data TooCostly { cost: Int }
 
 // Returns what the change cost.
