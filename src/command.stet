@@ -1,6 +1,9 @@
 // The lines that a player can type.
+import ./house { House }
 import ./keypad { Keypad }
+import ./rulebook { check_password }
 import ./view { Move }
+import ./word { Word }
 import ./wording { parse_rule }
 
 // Asking one of these doesn't use up a turn.
@@ -22,4 +25,12 @@ pub fn parse_command(line: Str, keypad: Keypad, must_repair: Bool) -> Command {
     (false, ["guess", ..]) => :guess(keypad.spell(words[1..].join(" ")))
     (false, _) => :impose(parse_rule(words, keypad))
   })
+}
+
+pub fn starting_password(line: Str, keypad: Keypad, house: House) -> Word {
+  claim if succeeds { house.admits(result) and result.keys() == line.bytes }
+
+  word = keypad.spell(line)
+  check_password(word, house.rules, house.retired)
+  word
 }

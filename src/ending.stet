@@ -5,10 +5,12 @@ import ./narration { edits, heading, rule_label }
 import ./secret { Secret }
 import ./wording { sentence }
 
-// A duel with no winner is one that the player has left.
-pub fn ending(duel: Duel, club: Clubhouse) -> Text { "{verdict(duel, club)}\n\n{histories(duel)}" }
+// A duel with no winner is one that the player has left. Only the last duel settles the seat.
+pub fn ending(duel: Duel, club: Clubhouse, is_last: Bool = true) -> Text {
+  "{verdict(duel, club, is_last)}\n\n{histories(duel)}"
+}
 
-fn verdict(duel: Duel, club: Clubhouse) -> Text {
+fn verdict(duel: Duel, club: Clubhouse, is_last: Bool) -> Text {
   winner = duel.winner() else return "{heading("You slip away")}\nThe {club.doorkeeper} shrugs."
   reason = cause_of_defeat(duel, winner.rival())
   lines: List<Text> = match winner {
@@ -16,12 +18,20 @@ fn verdict(duel: Duel, club: Clubhouse) -> Text {
       heading("You win!"),
       "The computer hangs its screen in shame.",
       reason,
-      "Welcome to {club.title}!",
+      if is_last {
+        "Welcome to {club.title}!"
+      } else {
+        "The {club.doorkeeper} waves you up the ladder."
+      },
     ]
     :computer => [
       heading("The computer wins"),
       reason,
-      "The {club.doorkeeper} shuts the door. You hear happy beeping from inside.",
+      if is_last {
+        "The {club.doorkeeper} shuts the door. You hear happy beeping from inside."
+      } else {
+        "That costs you a life, but the {club.doorkeeper} lets you try again."
+      },
     ]
   }
 

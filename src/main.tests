@@ -1,5 +1,6 @@
 // These tests run the real main on a simulated machine.
 import server/scenarios { run_command }
+import ./ladder_screens
 import ./narration
 
 // Plays a duel, and expects these pieces of the output in this order. Seed 2 is at the Order of the
@@ -8,12 +9,16 @@ fn expect_duel(lines: [Str], expected: [Str], options: Str = "", seed: Int = 2) 
   scenarios.run(main, autostart: false, () => {
     run = run_command("--seed {seed} {options}", input: lines.join("\n"))
     expect run.exit_code == 0 and run.stderr == ""
-    var rest: Str = run.stdout
-    for piece in expected {
-      expect rest.contains(piece)
-      rest = rest.cut_text(piece).1 else panic("the piece was just found")
-    }
+    expect_in_order(run.stdout, expected)
   })
+}
+
+fn expect_in_order(output: Str, expected: [Str]) {
+  var rest: Str = output
+  for piece in expected {
+    expect rest.contains(piece)
+    rest = rest.cut_text(piece).1 else panic("the piece was just found")
+  }
 }
 
 test "the player wins by a guess" with scenarios {
@@ -245,4 +250,93 @@ test "an unknown rival is a usage error" with scenarios {
     run = run_command("--rival boss", input: "glub7")
     expect run.exit_code == 2 and run.stdout == "" and run.stderr.contains("rookie")
   })
+}
+
+test "a ladder can't be given a rival" with scenarios {
+  scenarios.run(main, autostart: false, () => {
+    run = run_command("--ladder --rival {each(Rival.all).name}", input: "glub7")
+    expect run.exit_code == 2 and run.stdout == "" and run.stderr.contains("can't go with --rival")
+  })
+}
+
+// Plays a ladder at the Damp Sock, checks how it ends, and returns its output.
+fn climb(lines: [Str], edits: Int = 0) -> Text {
+  options = "--seed 2 --edits {edits} --ladder"
+  run = run_command(options, input: lines.join("\n"))
+  expect run.exit_code == 0 and run.stderr == ""
+  expect run.stdout.count("--seed") == 1 and run.stdout.ends_with("\n  {options}\n")
+  expect run.stdout.lines().filter(line => line.size > 80) == []
+  run.stdout
+}
+
+fn summary_rows(output: Str) -> List<Text> {
+  summary = output.cut_text("=== Your ladder").1 else panic("a ladder has a summary")
+  summary.cut_text("\n\n").0.lines()[1..].map(row => "{row.trim()}")
+}
+
+test "a ladder's first duel plays as a duel against the rookie does" with scenarios {
+  scenarios.run(main, autostart: false, () => {
+    lines = ["glub7", "hint", "contain g", "suspects", "hint", "guess aaaa", "hint", "quit"]
+    single = run_command("--seed 2 --rival rookie", input: lines.join("\n")).stdout
+    (_, some(duel)) = single.cut_text("\nTo replay").0.cut_text(narration.password_prompt)
+      else panic("a duel asks for a password")
+    output = climb(lines, edits: 6)
+    rung = "  You face the rookie, with 3 lives.\n"
+    expect output.count(rung) == output.count("=== Round")
+      and output.replace(rung, "").contains(duel)
+  })
+}
+
+test "each loss costs a life against the same rival, and the last shuts the door" with scenarios {
+  scenarios.run(main, autostart: false, () => {
+    // A guess that comes when a duel is over is refused as a password.
+    losses = ["zzzz", "7777", "8888"].flat_map(word => [word] + List.filled(6, "guess glub7"))
+    output = climb(["glub7", "guess bulbo4"] + losses)
+    expect_in_order(output, [
+      "You win!",
+      "Duel 2",
+      "regular, with 3 lives",
+      "COMPUTER",
+      "Duel 3",
+      "regular, with 2 lives",
+      "COMPUTER",
+      "Duel 4",
+      "regular, with 1 life",
+      "shuts the door",
+      "COMPUTER",
+    ])
+    expect output.count("shuts the door") == 1
+    expect not output.contains("Welcome") and not output.contains("keep")
+    expect summary_rows(output) == [
+      "1. the rookie    won by you, by a guess",
+      "2. the regular   won by the computer, on edits",
+      "3. the regular   won by the computer, on edits",
+      "4. the regular   won by the computer, on edits",
+    ]
+  })
+}
+
+test "a ladder that's left before any duel is finished still has its summary" with scenarios {
+  scenarios.run(main, autostart: false, () => {
+    expect summary_rows(climb([each("", "glub7"), each("", "quit")])) == ["No duel was finished."]
+  })
+}
+
+test "in a ladder, help explains it and rules shows the retired words" with scenarios {
+  scenarios.run(main, autostart: false, () => {
+    output = climb(["glub7", "guess bulbo4", "help", "rules", "glub7", "glub8", "help", "rules"])
+    retired = "These passwords are retired:\n  bulbo4  glub7\n\n"
+    expect_in_order(output, [
+      retired,
+      "{ladder_screens.help}\n\nInvent a",
+      "{retired}Invent a",
+      "glub7 is retired",
+      "{ladder_screens.help}\n\nYour move:",
+      "{retired}Your move:",
+    ])
+  })
+}
+
+test "before a single duel, rules is still only a misspelled password" with scenarios {
+  expect_duel(["rules"], ["of these keys.\nThe door has only these keys"])
 }

@@ -4,6 +4,7 @@ import ./duel { Event, Side, Warmth }
 import ./house { House }
 import ./key { Kind, kind_of }
 import ./keypad { Keypad, min_length }
+import ./ladder { Rung }
 import ./rule { Rule }
 import ./view { View }
 import ./word { Word, max_length }
@@ -13,6 +14,10 @@ const screen_width = 80
 const words_per_row = 9
 
 pub fn welcome(club: Clubhouse, budget: Int) -> Text {
+  "{introduction(club, budget)}\n\n{keypad_line(club.keypad())}\n\n{password_prompt}"
+}
+
+pub fn introduction(club: Clubhouse, budget: Int) -> Text {
   """
     YOUR PASSWORD MUST CONTAIN
 
@@ -23,10 +28,6 @@ pub fn welcome(club: Clubhouse, budget: Int) -> Text {
     Whoever's password breaks must repair it, out of a budget of {edits(budget)}. Win by
     leaving the computer a repair it can't afford, or by guessing its password.
     But every rule you make is a clue to yours.
-
-    {keypad_line(club.keypad())}
-
-    {password_prompt}
     """
 }
 
@@ -67,9 +68,13 @@ pub fn keypad_line(keypad: Keypad) -> Text {
 
 pub fn heading(title: Str) -> Text { "\n" + "=== {title} ".pad_end(66, '=') }
 
+pub fn rung_line(rung: Rung) -> Text { "You face the {rung.rival.name}, with {lives(rung.lives)}." }
+
 // The standing rules, each marked by whether the player's password obeys it, and then the score.
-pub fn board(view: View) -> Text {
+// Only a ladder's duels have a rung.
+pub fn board(view: View, rung: Rung? = none) -> Text {
   var lines: List<Text> = [heading("Round {view.round}"), keypad_line(view.book.keypad), ""]
+  if rung is some(standing) { lines.insert(1, "  {rung_line(standing)}") }
   for at, rule in view.book.rules {
     if at == 0 { lines.push("  Your password must...") }
     mark = if rule.allows(view.password) { "ok" } else { "NO" }
@@ -192,3 +197,5 @@ fn possessive(side: Side) -> Str {
 }
 
 pub fn edits(count: Int) -> Text { count.with_noun("edit", "edits") }
+
+fn lives(count: Int) -> Text { count.with_noun("life", "lives") }

@@ -73,7 +73,7 @@ fn footnotes_shown(rule: Rule) -> Set<Text> {
   screens = [
     announcement(:ruled(:human, rule, true), :sock),
     board(view),
-    broken_rule(BrokenRule { number: 1 }, view),
+    broken_rule(BrokenRule { number: 1 }, book.rules, book.keypad),
   ]
   Set.of(screens.filter_map(screen => screen.cut('(').1.map(rest => "{rest.cut(')').0}")))
 }

@@ -2,6 +2,7 @@
 import ./duel { RuleRefusal }
 import ./keypad { Keypad, Misspelling, min_length }
 import ./narration { edits, explained, keypad_line }
+import ./rule { Rule }
 import ./rulebook { BrokenRule, Retired }
 import ./secret { TooCostly }
 import ./view { View }
@@ -35,9 +36,9 @@ pub fn rule_refusal(refusal: RuleRefusal, view: View) -> Text {
   }
 }
 
-pub fn broken_rule(broken: BrokenRule, view: View) -> Text {
-  rule = view.book.rules[broken.number - 1]
-  "That breaks rule {broken.number}. Your password must...\n  {explained(rule, view.book.keypad)}"
+pub fn broken_rule(broken: BrokenRule, rules: [Rule], keypad: Keypad) -> Text {
+  rule = rules[broken.number - 1]
+  "That breaks rule {broken.number}. Your password must...\n  {explained(rule, keypad)}"
 }
 
 pub fn retired(refusal: Retired) -> Text {

@@ -1,14 +1,16 @@
-// Runs one duel on the terminal.
+// Runs a duel or a ladder on the terminal.
 import io
 import random { Rng }
 import system
 import ./bout { Bout, Opening }
 import ./clubhouse { Clubhouse }
-import ./command { Question, RepairComesFirst, parse_command }
+import ./command { Question, RepairComesFirst, parse_command, starting_password }
 import ./duel { RuleRefusal }
 import ./ending { ending }
 import ./hints
 import ./keypad { Misspelling }
+import ./ladder { Ladder, Rung }
+import ./ladder_screens
 import ./narration
 import ./refusals
 import ./rival { Rival }
@@ -19,7 +21,11 @@ import ./word { Word }
 import ./wording { NotARule }
 
 // Hints depend on the player's password, so they have random numbers of their own.
-type Session { club: Clubhouse, bout: Bout, hint_rng: Rng }
+type Session { club: Clubhouse, rung: Rung?, bout: Bout, hint_rng: Rng }
+
+fn Session.new(seed: Int, club: Clubhouse, rung: Rung?, take bout: Bout) -> Session {
+  Session { club, rung, bout, hint_rng: random.stream(seed, 1) }
+}
 
 pub fn run(seed: Int, budget: Size, rival: Rival) {
   // There's one bout, and all that it gets from the player is the password that they chose.
@@ -35,15 +41,53 @@ pub fn run(seed: Int, budget: Size, rival: Rival) {
   opening = Opening(seed)
   club = opening.club
   Console.print(narration.welcome(club, budget))
-  password = ask_for_password(club) else return
+  password = ask_for_password(opening, in_ladder: false) else return
 
-  bout = Bout(opening, rival, password, budget)
-  var session = Session { club, bout, hint_rng: random.stream(seed, 1) }
+  var session = Session(seed, club, none, Bout(opening, rival, password, budget))
   session.play_duel()
   Console.print(ending(session.bout.game.duel, club))
-  Console.print("\nTo replay this duel, or to set it for a friend, use:")
-  rival_option = if rival == :regular { "" } else { " --rival {rival.name}" }
-  Console.print("  --seed {seed} --edits {budget}{rival_option}")
+  print_replay("duel", seed, budget, if rival == :regular { "" } else { " --rival {rival.name}" })
+}
+
+pub fn run_ladder(seed: Int, budget: Size) {
+  // Each bout gets the ladder's opening, and from the player only the password that they chose.
+  claim before Bout.new(given, met, word, edits) {
+    last Ladder.opening(opened) returned made
+      and identical(given, made)
+      and opened.seed == seed
+      and met == opened.rung?.rival
+      and edits == budget
+      and last ask_for_password returned chosen
+      and chosen == word
+  }
+
+  var ladder = Ladder(seed)
+  club = ladder.club
+  Console.print("{narration.introduction(club, budget)}\n\n{ladder_screens.introduction}")
+  while ladder.rung is some(rung) {
+    opening = ladder.opening()
+    Console.print(ladder_screens.duel_opening(ladder.outcomes.size + 1, rung, opening))
+    password = ask_for_password(opening, in_ladder: true) else break
+
+    var session = Session(seed, club, rung, Bout(opening, rung.rival, password, budget))
+    session.play_duel()
+    duel = session.bout.game.duel
+    if duel.winner() is not none { ladder.record(duel) }
+    Console.print(ending(duel, club, is_last: ladder.rung is none))
+    if duel.winner() is none { break }
+  }
+
+  Console.print(ladder_screens.summary(ladder.outcomes))
+  print_replay("ladder", seed, budget, " --ladder")
+}
+
+fn print_replay(what: Str, seed: Int, budget: Size, other_options: Str) {
+  Console.print("\nTo replay this {what}, or to set it for a friend, use:")
+  Console.print("  --seed {seed} --edits {budget}{other_options}")
+}
+
+fn help(in_ladder: Bool) -> Text {
+  if in_ladder { "{narration.help}\n\n{ladder_screens.help}" } else { narration.help }
 }
 
 // Returns the next line that isn't blank, in lower case, or none if the input has ended.
@@ -54,15 +98,25 @@ fn next_line() -> Text? {
   }
 }
 
-fn ask_for_password(club: Clubhouse) -> Word? {
+fn ask_for_password(opening: Opening, in_ladder: Bool) -> Word? {
+  claim if succeeds and result is some(word) { opening.house.admits(word) }
+
+  keypad = opening.club.keypad()
+  house = opening.house
   while next_line() is some(line) and line != "quit" {
-    if line == "help" {
-      Console.print("{narration.help}\n\n{narration.password_prompt}")
+    if line == "help" or (line == "rules" and in_ladder) {
+      answer = if line == "help" { help(in_ladder) } else { narration.house_notice(house, keypad) }
+      Console.print("{answer}\n\n{narration.password_prompt}")
       continue
     }
 
-    return club.keypad().spell(line) catch mistake {
-      Console.print(refusals.misspelling(mistake, club.keypad()))
+    return starting_password(line, keypad, house) catch failure {
+      Console.print(match failure {
+        Misspelling(mistake) => refusals.misspelling(mistake, keypad)
+        BrokenRule(broken) => refusals.broken_rule(broken, house.rules, keypad)
+        Retired(refusal) => refusals.retired(refusal)
+      })
+
       continue
     }
   }
@@ -73,7 +127,7 @@ fn ask_for_password(club: Clubhouse) -> Word? {
 // Returns when someone has won, or the player has left.
 fn Session.play_duel(edit self) {
   keypad = @club.keypad()
-  Console.print(narration.board(@bout.human_view()))
+  Console.print(narration.board(@bout.human_view(), @rung))
   @invite_move()
   while @bout.game.duel.winner() is none and next_line() is some(line) {
     command = parse_command(line, keypad, @bout.game.duel.stage == :repairing) catch failure {
@@ -99,7 +153,7 @@ fn Session.play_human(edit self, move: Move) {
     view = @bout.human_view()
     Console.print(match failure {
       RuleRefusal(refusal) => refusals.rule_refusal(refusal, view)
-      BrokenRule(broken) => refusals.broken_rule(broken, view)
+      BrokenRule(broken) => refusals.broken_rule(broken, view.book.rules, view.book.keypad)
       Retired(refusal) => refusals.retired(refusal)
       TooCostly(price) => refusals.too_costly(price, view)
     })
@@ -120,7 +174,7 @@ fn Session.play_computer(edit self) {
     )
   }
 
-  if @bout.game.duel.winner() is none { Console.print(narration.board(@bout.human_view())) }
+  if @bout.game.duel.winner() is none { Console.print(narration.board(@bout.human_view(), @rung)) }
 }
 
 fn Session.invite_move(self) {
@@ -135,9 +189,10 @@ fn Session.invite_move(self) {
 fn Session.answer(edit self, question: Question) {
   view = @bout.human_view()
   Console.print(match question {
-    :help => narration.help
+    :help => help(in_ladder: @rung is not none)
     :menu => narration.menu(view.round)
-    :rules => narration.board(view)
+    :rules if @rung is none => narration.board(view)
+    :rules => "{narration.board(view, @rung)}\n\n{narration.retired_notice(view.book.house)}"
     :hint => hints.hint(view, edit @hint_rng)
     :suspects => hints.lineup(view.suspects, edit @hint_rng)
   })

@@ -1,0 +1,55 @@
+// What the player reads before, between and after a ladder's duels.
+import ./bout { Opening }
+import ./ladder { Outcome, Rung, min_allowed_words, starting_lives }
+import ./narration { heading, house_notice, keypad_line, password_prompt, rung_line }
+
+pub const introduction = """
+  But one duel won't do. There are three rivals to beat, each sharper than the
+  last, and every loss costs a life. Type help for the ladder's rules.
+  """
+
+pub const help = """
+  The ladder: beat the rookie, the regular and then the champion. A loss costs one
+  of your {starting_lives} lives, and you meet that rival again. Each duel starts at round 1,
+  with new passwords and full budgets.
+
+  After you beat the rookie or the regular, type one of these:
+    keep N       Rule N of that duel becomes a house rule, which binds you both
+                 from the start of every later duel. It has to leave at least
+                 {min_allowed_words.with_commas()} allowed words.
+    keep none    go on without a new house rule
+
+  When a duel ends, every password that either of you had is retired. Nobody may
+  hold it again, though it may still be guessed. Type rules to see the house rules
+  and the retired words. If they leave the computer no word that it can say aloud,
+  it starts with any allowed word, and the doorkeeper says so.
+  """
+
+// `number` counts the ladder's duels from 1.
+pub fn duel_opening(number: Int, rung: Rung, opening: Opening) -> Text {
+  keypad = opening.club.keypad()
+  var paragraphs: List<Text> = [
+    "{heading("Duel {number}")}\n{rung_line(rung)}",
+    house_notice(opening.house, keypad),
+  ]
+  if opening.is_tongue_tied() {
+    paragraphs.push("""
+      "No allowed word is one that the computer can say aloud," says the {opening.club.doorkeeper},
+      "so it starts with any allowed word."
+      """)
+  }
+
+  "{paragraphs.join("\n\n")}\n\n{keypad_line(keypad)}\n\n{password_prompt}"
+}
+
+pub fn summary(outcomes: [Outcome]) -> Text {
+  var lines: List<Text> = [heading("Your ladder")]
+  if outcomes.is_empty() { lines.push("No duel was finished.") }
+  for at, outcome in outcomes {
+    winner = if outcome.winner == :human { "you" } else { "the computer" }
+    how = if outcome.is_by_guess { "by a guess" } else { "on edits" }
+    lines.push("  {at + 1}. the {outcome.rival.name.pad_end(10)}won by {winner}, {how}")
+  }
+
+  lines.join("\n")
+}
