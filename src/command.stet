@@ -34,3 +34,17 @@ pub fn starting_password(line: Str, keypad: Keypad, house: House) -> Word {
   check_password(word, house.rules, house.retired)
   word
 }
+
+// An answer to the doorkeeper's offer of a house rule.
+pub type KeepCommand = keep(Int) | keep_none | rules | help | quit
+
+pub fn parse_keep_command(line: Str) -> KeepCommand? {
+  match line.words().list() {
+    ["keep", "none"] => :keep_none
+    ["keep", number] => :keep(try number.parse_digits(10))
+    ["rules"] => :rules
+    ["help"] => :help
+    ["quit"] => :quit
+    else => none
+  }
+}

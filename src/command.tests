@@ -22,3 +22,10 @@ test "a player can always ask a question or quit" {
   expect parse_command(question.name, small_keypad, must_repair) == :ask(question)
   expect parse_command("quit", small_keypad, must_repair) == :quit
 }
+
+test "at the offer of a house rule, only keep, rules, help and quit are understood" {
+  expect parse_keep_command("keep \t12") == :keep(12)
+  expect parse_keep_command("keep none") == :keep_none
+  other = each("keep", "1", "none", "keep -1", "keep 1 2", "keep 99999999999999999999", "hint")
+  expect parse_keep_command(other) is none
+}

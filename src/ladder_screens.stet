@@ -1,7 +1,9 @@
 // What the player reads before, between and after a ladder's duels.
 import ./bout { Opening }
-import ./ladder { Outcome, Rung, min_allowed_words, starting_lives }
-import ./narration { heading, house_notice, keypad_line, password_prompt, rung_line }
+import ./ladder { Ladder, Outcome, Rung, min_allowed_words, starting_lives }
+import ./narration {
+  heading, house_notice, keypad_line, password_prompt, rule_label, rule_line, rung_line,
+}
 
 pub const introduction = """
   But one duel won't do. There are three rivals to beat, each sharper than the
@@ -40,6 +42,18 @@ pub fn duel_opening(number: Int, rung: Rung, opening: Opening) -> Text {
   }
 
   "{paragraphs.join("\n\n")}\n\n{keypad_line(keypad)}\n\n{password_prompt}"
+}
+
+pub const keep_prompt = "Type \"keep N\" to make one a house rule, or \"keep none\". (rules, help)"
+
+pub fn offers(ladder: Ladder) -> Text {
+  var text = "The {ladder.club.doorkeeper} offers to make one of this duel's rules stand for good:"
+  for offer in ladder.offers {
+    label = "  {rule_label(offer.number, ladder.house)}"
+    text += "\n" + rule_line(label, offer.rule, ladder.club.keypad())
+  }
+
+  "{text}\n\n{keep_prompt}"
 }
 
 pub fn summary(outcomes: [Outcome]) -> Text {

@@ -340,3 +340,92 @@ test "in a ladder, help explains it and rules shows the retired words" with scen
 test "before a single duel, rules is still only a misspelled password" with scenarios {
   expect_duel(["rules"], ["of these keys.\nThe door has only these keys"])
 }
+
+// With no edits, this leaves the rookie's bulbo4 no repair.
+const quick_win = "glub7\ncontain g"
+
+test "a kept rule binds both sides from the start of the next duel" with scenarios {
+  scenarios.run(main, autostart: false, () => {
+    answers = "keep 2\nkeep 0\ncontain a\nkeep 1"
+    output =
+      climb([quick_win, answers, "zulu4", "bulbo4", "glub7", "glub8", "contain g", "contain 8"])
+    expect_in_order(output, [
+      "glub7      bulbo4",
+      "for good:\n   1. contain the letter g\n\n{ladder_screens.keep_prompt}",
+      "No rule that was made",
+      "No rule that was made",
+      "That's no answer.",
+      "You face the regular, with 3 lives.",
+      "   1. house: contain the letter g\n",
+      "retired:\n  bulbo4  glub7\n",
+      "That breaks rule 1.",
+      "That breaks rule 1.",
+      "glub7 is retired",
+      "  ok  1. house: contain the letter g\n",
+      "glub8   0 edits left, hiding among 512,948 words",
+      "???     0 edits left, hiding among 512,948 words",
+      "obeys that already",
+      " 1. house: contain the letter g\n",
+      " 2. you: contain the digit 8\n",
+    ])
+    expect not output.contains("Welcome")
+  })
+}
+
+test "keeping no rule leaves only the retired words out" with scenarios {
+  scenarios.run(main, autostart: false, () => {
+    output = climb([quick_win, "keep none", "zulu4", "quit"])
+    (_, some(second)) = output.cut_text("=== Duel 2") else panic("the rookie was beaten")
+    expect not second.contains("must...") and second.count("hiding among 1,109,998 words") == 2
+    expect_in_order(second, ["You slip away", "COMPUTER\n  zulu4 ", "Your ladder"])
+    expect summary_rows(output) == ["1. the rookie    won by you, on edits"]
+  })
+}
+
+test "a ladder can be left between duels" with scenarios {
+  scenarios.run(main, autostart: false, () => {
+    output = climb([quick_win, each("", "keep 1"), each("", "quit\nkeep 1\nglub8")])
+    expect output.count("=== Round") == 1
+    expect summary_rows(output) == ["1. the rookie    won by you, on edits"]
+  })
+}
+
+test "at the offer, rules repeats the list, and help is answered" with scenarios {
+  scenarios.run(main, autostart: false, () => {
+    prompt = ladder_screens.keep_prompt
+    list = "   1. contain the letter g\n\n{prompt}"
+    expect_in_order(climb([quick_win, "rules", "help", "KEEP 1"]), [
+      list,
+      "bulbo4  glub7",
+      list,
+      "{ladder_screens.help}\n\n{prompt}",
+      "=== Duel 2",
+    ])
+  })
+}
+
+test "only beating the champion welcomes you, and house rules stand in the order kept"
+    with scenarios {
+  scenarios.run(main, autostart: false, () => {
+    output =
+      climb([quick_win, "keep 1", "7gg7", "start digit", "keep 1", "keep 2", "4ggg4", "end digit"])
+    expect_in_order(output, [
+      "for good:\n   2. start with a digit\n\n",
+      "No rule that was made",
+      "You face the champion, with 3 lives.",
+      "  ok  1. house: contain the letter g\n  ok  2. house: start with a digit\n",
+      "Welcome to the Order of the Damp Sock!",
+    ])
+    expect output.count("Welcome") == 1 and output.count(ladder_screens.keep_prompt) == 2
+    expect summary_rows(output).last() == "3. the champion  won by you, on edits"
+    expect not output.contains("any allowed word")
+  })
+}
+
+test "the doorkeeper says when the computer has no word that it can say aloud" with scenarios {
+  scenarios.run(main, autostart: false, () => {
+    output = climb(["7gg7", "start digit", "keep 1", "4gg4", "end digit", "keep 2"])
+    expect_in_order(output, ["=== Duel 3", "starts with any allowed word", "Invent a"])
+    expect output.count("any allowed word") == 1
+  })
+}

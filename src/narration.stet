@@ -93,7 +93,7 @@ pub fn rule_label(number: Int, house: House) -> Text {
 }
 
 // A footnote that doesn't fit goes under its rule.
-fn rule_line(label: Str, rule: Rule, keypad: Keypad) -> Text {
+pub fn rule_line(label: Str, rule: Rule, keypad: Keypad) -> Text {
   line = label + explained(rule, keypad)
   if line.size > screen_width and footnote(rule, keypad) is some(note) {
     return "{label}{sentence(rule)}\n{" ".repeat(label.size)}({note})"

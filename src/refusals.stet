@@ -1,6 +1,7 @@
 // Tells the player why a line wasn't accepted, and what to try.
 import ./duel { RuleRefusal }
 import ./keypad { Keypad, Misspelling, min_length }
+import ./ladder { KeepRefusal, min_allowed_words }
 import ./narration { edits, explained, keypad_line }
 import ./rule { Rule }
 import ./rulebook { BrokenRule, Retired }
@@ -47,4 +48,14 @@ pub fn retired(refusal: Retired) -> Text {
 
 pub fn too_costly(price: TooCostly, view: View) -> Text {
   "That would take {edits(price.cost)}, and you have {view.edits_left} left."
+}
+
+pub const keep_comes_first =
+  "That's no answer. Type \"keep N\" with a listed number, or \"keep none\"."
+
+pub fn keep_refusal(refusal: KeepRefusal) -> Text {
+  match refusal {
+    :not_offered => "No rule that was made in this duel has that number. Type rules to list them."
+    :too_few_words(count) => "That would leave only {count.with_noun("word", "words")}, and the next duel needs at least {min_allowed_words.with_commas()}."
+  }
 }

@@ -4,7 +4,9 @@ import random { Rng }
 import system
 import ./bout { Bout, Opening }
 import ./clubhouse { Clubhouse }
-import ./command { Question, RepairComesFirst, parse_command, starting_password }
+import ./command {
+  Question, RepairComesFirst, parse_command, parse_keep_command, starting_password,
+}
 import ./duel { RuleRefusal }
 import ./ending { ending }
 import ./hints
@@ -75,10 +77,42 @@ pub fn run_ladder(seed: Int, budget: Size) {
     if duel.winner() is not none { ladder.record(duel) }
     Console.print(ending(duel, club, is_last: ladder.rung is none))
     if duel.winner() is none { break }
+    if not ladder.offers.is_empty() and not offer_house_rule(edit ladder) { break }
   }
 
   Console.print(ladder_screens.summary(ladder.outcomes))
   print_replay("ladder", seed, budget, " --ladder")
+}
+
+// Returns false if the player leaves without answering.
+fn offer_house_rule(edit ladder: Ladder) -> Bool {
+  Console.print("\n{ladder_screens.offers(ladder)}")
+  while next_line() is some(line) {
+    command = parse_keep_command(line) else {
+      Console.print(refusals.keep_comes_first)
+      continue
+    }
+
+    match command {
+      :keep(number) => {
+        ladder.keep(number) catch refusal {
+          Console.print(refusals.keep_refusal(refusal))
+          continue
+        }
+
+        return true
+      }
+      :keep_none => return true
+      :rules => {
+        Console.print(narration.house_notice(ladder.house, ladder.club.keypad()))
+        Console.print("\n{ladder_screens.offers(ladder)}")
+      }
+      :help => Console.print("{help(in_ladder: true)}\n\n{ladder_screens.keep_prompt}")
+      :quit => break
+    }
+  }
+
+  false
 }
 
 fn print_replay(what: Str, seed: Int, budget: Size, other_options: Str) {
