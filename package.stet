@@ -6,6 +6,8 @@ limits src/main.stet
   only src/main, src/session may use ports
   // Apart from the referee, only the players' views and the last screen read a password.
   only src/duel, src/game, src/ending may use src/duel.Duel.secret
+  // A ladder gets the passwords of a duel that's over, to retire them.
+  only src/ladder may use src/duel.Duel.revealed_passwords
   only src/game, src/bout may use src/game.Game.view
   only src/session may use src/ending.ending
   // Moves are only chosen and played in a bout, which is proved to keep the computer blind.

@@ -44,6 +44,7 @@ pub fn rule_or_guess(view: View, hunches: [Hunch], edit rng: Rng) -> Move {
     likely[rng.weighted(chances) else panic("the chances add up to one")].word
   })
 
+  // The hunches aren't proved to be suspects, so the chosen rule is tried on those too.
   appraisals = appraise_against(victims, view, edit rng)
   if appraisals.max_by(appraisal => score_rule(appraisal, view)) is some(best)
       and score_rule(best, view) > score_guess(guess, likely)

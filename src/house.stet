@@ -9,3 +9,19 @@ pub data House { rules: List<Rule> = [], retired: List<Word> = [] }
 pub fn House.admits(self, word: Word) -> Bool {
   @rules.all(rule => rule.allows(word)) and not @retired.has(word)
 }
+
+pub fn House.retire(edit self, words: [Word]) {
+  claim every word: Word {
+    @retired.has(word) == ((old @retired).has(word) or words.has(word))
+  }
+
+  claim @rules == old @rules
+
+  for at, word in words {
+    invariant every other: Word {
+      @retired.has(other) == ((old @retired).has(other) or words[..at].has(other))
+    }
+
+    @retired.push_unique(word)
+  }
+}

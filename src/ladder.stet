@@ -28,9 +28,12 @@ pub type Ladder {
   pub readonly offers: List<Offer> = [],
 }
   claim every method { @seed == old @seed and @club == old @club }
+  // Only a finished duel retires a word, so the house never holds a secret.
+  claim every method except [record] { @house.retired == old @house.retired }
 
 pub fn Ladder.new(seed: Int) -> Ladder {
   claim result.seed == seed and result.rung == Rung { rival: :rookie, lives: 3 }
+  claim result.house == House {}
 
   Ladder { seed, club: Opening(seed).club, rung: Rung { rival: :rookie, lives: starting_lives } }
 }
@@ -61,11 +64,19 @@ pub fn Ladder.record(edit self, duel: Duel) {
 
   claim @house.rules == old @house.rules
 
+  // A win moves you up, and a loss costs a life. Only the champion or the last life ends it.
+  claim (old @rung) is some(was) and match (duel.winner(), @rung) {
+    (some(:human), some(next)) => Int(next.rival) == Int(was.rival) + 1 and next.lives == was.lives
+    (some(:human), none) => was.rival == :champion
+    (_, some(next)) => next.rival == was.rival and next.lives == was.lives - 1 and next.lives > 0
+    (_, none) => was.lives <= 1
+  }
+
   rung = @rung else panic("no duel is played once the ladder is over")
   winner = duel.winner() else panic("only a finished duel is recorded")
   @outcomes.push(Outcome { rival: rung.rival, winner, is_by_guess: duel.stage == :unmasked })
   @rung = rung.after(winner)
-  for word in duel.revealed_passwords() { @house.retired.push_unique(word) }
+  @house.retire(duel.revealed_passwords())
 
   @offers = if winner == :human and @rung is not none { rules_made(duel.book) } else { [] }
 }
@@ -87,10 +98,14 @@ pub fn Ladder.keep(edit self, number: Int) {
     }
   }
 
+  // A kept rule leaves the next duel room to be played.
+  claim if succeeds { Rulebook(@club.keypad(), @house).allowed.size >= 1_000 }
+
   rule =
     @offers.first_where(offer => offer.number == number)?.rule else fail KeepRefusal.not_offered
-  words_left = Rulebook(@club.keypad(), @house).allowed.count(word => rule.allows(word))
+  house = House { ..@house, rules: @house.rules + [rule] }
+  words_left = Rulebook(@club.keypad(), house).allowed.size
   if words_left < min_allowed_words { fail KeepRefusal.too_few_words(words_left) }
-  @house.rules.push(rule)
+  @house = house
   @offers.clear()
 }

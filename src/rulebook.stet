@@ -36,9 +36,11 @@ pub fn check_password(word: Word, rules: [Rule], retired: [Word]) {
 pub type Rulebook {
   pub readonly keypad: Keypad,
   pub readonly house: House,
-  pub readonly rules: List<Rule>,  // The house's come first.
+  pub readonly rules: List<Rule>,
   pub readonly allowed: List<Word>,
 }
+  // The house's rules always stand, and come first.
+  claim @house.rules.size <= @rules.size and @rules[..@house.rules.size] == @house.rules
   // The allowed words are all the passwords that obey every rule and aren't retired, and no others.
   claim every word: Word {
     @allowed.has(word)
