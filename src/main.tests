@@ -429,3 +429,30 @@ test "the doorkeeper says when the computer has no word that it can say aloud" w
     expect output.count("any allowed word") == 1
   })
 }
+
+test "palindromes can be kept, and the next duel's menu is as ever" with scenarios {
+  scenarios.run(main, autostart: false, () => {
+    duel = "g4444g\nrepeat\nlgllgl\n{"guess 4784\n".repeat(3)}palindrome\nguess bollob"
+
+    // Three of the 2,100 palindromes have just been retired.
+    expect_in_order(climb([duel, "keep 6", "guug"], edits: 30), [
+      "starts with any allowed word",
+      "  ok  1. house: read the same backwards\n",
+      "hiding among 2,097 words",
+      "hiding among 2,097 words\n\n{narration.menu(1)}\n\nYour move",
+    ])
+  })
+}
+
+test "a rule that leaves too few words is refused, and another can be kept" with scenarios {
+  scenarios.run(main, autostart: false, () => {
+    lines = [
+      "glub7", "contain g", "guess bulgo4", "keep 1", "gu77ug", "repeat", "47gg74", "guess 4784",
+      "ougguo", "guess 4784", "guess 4784", "ogugo", "palindrome", "guess ogugo", "keep 7",
+      "keep 2",
+    ]
+
+    // Four of the 561 palindromes with a g have just been retired.
+    expect_in_order(climb(lines, edits: 30), ["leave only 557 words", "2. house: repeat a key"])
+  })
+}

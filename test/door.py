@@ -3,7 +3,7 @@ import os
 import subprocess
 import threading
 
-PROMPTS = ("Invent a", "Your move:", "Repair ")
+PROMPTS = ("Invent a", "Your move:", "Repair ", 'Type "keep N"')
 
 
 def is_prompted(text, prompts=PROMPTS):

@@ -49,22 +49,29 @@ def play(seed, budget):
         else:
             text = door.say(choose_move(door, rng))
     assert door.wait() == 0
-
-    rows = text.split("COMPUTER\n")[1].split("\n\n")[0].splitlines()
-    assert check_history([row[:13].strip() for row in rows], budget) == typed, text
-    theirs = check_history([row[13:22].strip() for row in rows], budget)
     print(text)
-
-    events = events_in(door.transcript)
-    winner = audit(events, [typed, theirs])
-    assert ("=== You win!" if winner == HUMAN else "=== The computer wins") in text
-    for row, event in zip(rows[1:-2], [event for event in events if event.kind != "repair"], strict=True):
-        mover = "you" if event.side == HUMAN else "computer"
-        assert (f". {mover}: {event.move}" if event.kind == "rule" else f" {mover} guessed {event.move}:") in row
+    check_ending(door.transcript, typed, budget)
     return "".join(keys)
 
 
-# With the larger budget, duels last until the strangest rules are open.
-count = int(sys.argv[1]) if len(sys.argv) > 1 else 12
-keypads = {play(seed, 6) for seed in range(count)} | {play(count + seed, 15) for seed in range(count)}
-assert count < 12 or len(keypads) == 6, "a clubhouse wasn't visited"
+def check_ending(text, typed, budget, house_rules=()):
+    """Checks all that one duel printed, and returns the computer's passwords."""
+    rows = text.split("COMPUTER\n")[1].split("\n\n")[0].splitlines()
+    assert check_history([row[:13].strip() for row in rows], budget) == typed, text
+    theirs = check_history([row[13:22].strip() for row in rows], budget)
+
+    events = events_in(text)
+    winner = audit(events, [typed, theirs], house_rules)
+    assert ("=== You win!" if winner == HUMAN else "=== The computer wins") in text
+    turns = [event for event in events if event.kind != "repair"]
+    for row, event in zip(rows[1 + len(house_rules):-2], turns, strict=True):
+        mover = "you" if event.side == HUMAN else "computer"
+        assert (f". {mover}: {event.move}" if event.kind == "rule" else f" {mover} guessed {event.move}:") in row
+    return theirs
+
+
+if __name__ == "__main__":
+    # With the larger budget, duels last until the strangest rules are open.
+    count = int(sys.argv[1]) if len(sys.argv) > 1 else 12
+    keypads = {play(seed, 6) for seed in range(count)} | {play(count + seed, 15) for seed in range(count)}
+    assert count < 12 or len(keypads) == 6, "a clubhouse wasn't visited"

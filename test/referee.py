@@ -96,11 +96,12 @@ def events_in(transcript):
     return events
 
 
-def audit(events, histories):
+def audit(events, histories, house_rules=()):
     """Checks every announcement against both sides' passwords, and returns the winner."""
     histories = [list(words) for words in histories]
     passwords = [words.pop(0) for words in histories]
-    rules, turn, is_broken = [], HUMAN, False
+    rules, turn, is_broken = [meaning(rule) for rule in house_rules], HUMAN, False
+    assert all(obeys(word) for obeys in rules for word in passwords), (house_rules, passwords)
     for event in events:
         kind, side, move, verdict = event
         assert side == turn and is_broken == (kind == "repair"), event
