@@ -15,18 +15,19 @@ class Door:
         command = [os.environ["PROGRAM"], *map(str, options)]
         self.transcript = ""
         self.process = subprocess.Popen(command, stdin=subprocess.PIPE, stdout=subprocess.PIPE, text=True)
-        self.watchdog = threading.Timer(60, self.process.kill)
-        self.watchdog.daemon = True
-        self.watchdog.start()
 
     def read(self):
         """Returns what's printed up to the next prompt, or up to the end."""
+        watchdog = threading.Timer(60, self.process.kill)
+        watchdog.daemon = True
+        watchdog.start()
         text = ""
         for line in self.process.stdout:
             assert line.endswith("\n") and len(line) <= 81, line
             text += line
             if line.startswith(PROMPTS):
                 break
+        watchdog.cancel()
         self.transcript += text
         return text
 
@@ -37,6 +38,4 @@ class Door:
     def wait(self):
         """Returns the exit code."""
         with self.process:
-            code = self.process.wait()
-        self.watchdog.cancel()
-        return code
+            return self.process.wait()
