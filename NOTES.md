@@ -38,18 +38,18 @@
 - Quitting or ending the input mid-duel shows both histories. The exit code is 0 whoever wins.
 
 ### Rivals
-- `--rival` picks the rookie, the regular (the default) or the champion. They differ only in judgement, and a seed gives each the same clubhouse and first password.
+- A seed gives each rival the same clubhouse and first password.
 - In 200 duels, a player who picks hinted rules at random beats the rookie 110 to 180 times. One who picks the hint that breaks the most suspects beats the champion at most 45 times.
 - An unknown rival, or `--rival` with `--ladder`, is a usage error, with exit code 2.
 - The replay line comes once, last. It has `--ladder`, or a single duel's rival unless that's the regular. A single duel that's left before it has a password has none.
 
 ### The ladder
-- A win moves you up, and a loss costs one of three lives, which never come back. Only beating the champion welcomes you to the club, and only losing the last life shuts the door.
+- Lives never come back. Only beating the champion welcomes you to the club, and only losing the last life shuts the door.
 - The first duel plays as `--rival rookie` does, hints and all. Each duel starts at round 1, with full budgets, and you move first.
 - After beating the rookie or the regular, you may keep one rule that either side made in that duel, even the last. If none was made, nothing is asked.
-- A rule can't be kept if it would leave fewer than 1,000 allowed words, not counting those just retired. `keep none` is always accepted.
+- A rule can't be kept if it would leave fewer than 1,000 allowed words once this duel's passwords are retired. `keep none` is always accepted.
 - House rules stand even before their kinds open. They're numbered first, in the order kept, and marked "house:".
-- When a duel ends, every password in its histories is retired. A retired word isn't an allowed word, so it's never hinted, suspected or counted, and saves nobody from losing on edits. It may still be guessed.
+- A retired word isn't an allowed word, so it's never hinted, suspected or counted, and saves nobody from losing on edits.
 - A refused password is told its first fault: keypad or length, broken rule, retired, too costly.
 - `rules` shows the house rules and the retired words at every prompt of a ladder.
 - The computer can say a word aloud if its vowels, consonants and digits make one of fifteen shapes. If no allowed word does, it starts with any allowed word, and the doorkeeper says so before you invent yours.

@@ -5,7 +5,7 @@ A word duel against the computer, for a seat in a make-believe clubhouse. You ea
     stet build
     tmp/main
 
-`--edits N` sets the budget: a small one makes a brawl, and a large one a guessing game. `--seed N`, with the same budget, repeats a duel. To see a short one:
+`--edits N` sets the budget: a small one makes a brawl, and a large one a guessing game. `--seed N`, with the same other options, repeats a duel or a ladder. To see a short duel:
 
     printf '%s\n' glub7 'contain g' 'end digit' gluba7 'guess bulgo4' | tmp/main --seed 2
 
@@ -35,25 +35,58 @@ It ends with both words' histories:
 
 The suspects come from the doorkeeper's announcements alone. You may do better: the computer starts with a word that can be said aloud, and always makes one of the cheapest repairs.
 
+## Rivals
+
+`--rival rookie`, `regular` or `champion` plays one duel against that rival. The regular is the default. Only their judgement differs:
+
+- The rookie tries any rule that might hurt, and only guesses when it's nearly sure.
+- The regular weighs what each rule would cost you against what it gives away.
+- The champion also works out from the announcements which suspects are likely. It supposes that you favor words that can be said aloud and seldom overpay for a repair, and it steers its own repairs toward your likely password, where your rules hurt least.
+
+These are the duels won in seeds 0 to 199, at the default budget, by a player who follows the hints:
+
+| Picking | Rookie | Regular | Champion |
+|-|-:|-:|-:|
+| a hinted rule at random | 141 | 31 | 21 |
+| the hinted rule that breaks the most suspects | 140 | 66 | 26 |
+
+That player starts with a word that can be said aloud, takes a hinted repair, passes over rules that would leave it among three words or fewer, and guesses when three suspects or fewer or no hinted rules are left. Its own luck can move a figure by ten or so. `PROGRAM=tmp/main slow/rivals.py` measures them again, in a few minutes.
+
+## The ladder
+
+`--ladder` meets the three in that order, at one clubhouse, with three lives. It can't go with `--rival`. A win moves you up. A loss costs a life, and you meet that rival again. Each duel has new passwords and full budgets, and a summary comes last.
+
+- **House rules.** After you beat the rookie or the regular, `keep N` makes one of that duel's rules stand from the start of every later duel, and `keep none` passes. It has to leave at least 1,000 allowed words.
+- **Retired passwords.** When a duel ends, every password in its histories is retired. Nobody may hold it again, though it may be guessed.
+
+`rules` shows both. If they leave the computer no word that it can say aloud, it starts with any allowed word, and the doorkeeper says so.
+
 ## What's proved
 
+All of this holds for each rival, and under any house rules and retired words.
+
 - A rule is accepted exactly when its author's current password obeys it, its kind is open, and it shuts out some word that's still allowed.
-- A repair is accepted exactly when it obeys every standing rule and fits the budget. It costs exactly its edit distance, and nothing else costs edits.
+- A repair is accepted exactly when it obeys every standing rule, isn't retired and fits the budget. It costs exactly its edit distance, and nothing else costs edits.
 - When the referee refuses a move, its reason is true.
 - You lose on edits exactly when a rule breaks your password and no repair is affordable. A guess wins exactly when it's the rival's current password.
 - The referee announces each move, and tells the truth about whether a rule broke a password, what a repair cost and how warm a guess was.
 - The referee's history of a password has every version of it, in order.
-- The computer doesn't read your password. Take two duels with the same seed and budget, in which you have any two passwords and make any moves. The computer makes the same moves in both, until the referee announces different things or one duel ends. That covers its lists of suspects and its random numbers.
+- The computer doesn't read your password. Take two duels with the same seed, budget, rival and earlier duels, in which you have any two passwords and make any moves. The computer makes the same moves in both, until the referee announces different things or one duel ends. That covers its lists of suspects, the champion's hunches and its random numbers.
 - Each password is always among its suspects.
 - The referee never refuses a move of the computer's, and its repairs are the cheapest there are. When it has a turn and one suspect left, it wins.
+- Nobody starts with a password that breaks a house rule, or ever holds a retired one.
+- Recording a finished duel retires just the passwords in its two histories. Nothing else retires a word, or brings one back.
+- The computer's starting word comes from the seed, the number of duels played, the house rules and the retired words alone.
+- Recording a win moves you up one rival, and a loss costs one life. Only beating the champion or losing the last life leaves no next duel.
+- A rule is only kept if it was offered, and leaves at least 1,000 allowed words. Which rules are offered, and that the rest of those are accepted, are only tested.
 
-These proofs stop at the referee and the computer:
+These proofs stop at the referee, the computer and the ladder's records:
 - They take "obeys" and "open" from the code, so what a rule means and when it opens are only tested.
 - They're about moves and announcements as values. Reading a line as a move, and putting an announcement into words, are only tested.
 - They're about calls that return, and don't rule out a crash.
 - The proof about your password starts from the seed that main passes on, which is `--seed` or else a random one.
 
-The compiler also enforces that the computer's modules can't ask the referee for a password, that the ending is the only screen that can ask for the computer's, and that only src/bout.stet can change the game in play or ask the computer for a move.
+The compiler also enforces that the computer's modules can't ask the referee for a password, that the ending is the only screen that can ask for the computer's, that only the ladder can ask for a finished duel's passwords, and that only src/bout.stet can change the game in play or ask the computer for a move.
 
 ## What's checked at run time
 
@@ -64,19 +97,22 @@ The program would crash rather than go on if a move came at the wrong stage of a
 - What each rule means, against a model at every clubhouse, and the kind and values of all 36 keys.
 - How each kind of rule is read and worded, and the round in which it opens.
 - That a password does what a footnote says exactly when it obeys that rule or ban.
-- That the computer starts with a word that can be said aloud, that it picks rules that hurt, and that a duel ends.
+- That the computer starts with a word that can be said aloud if one is allowed, that it picks rules that hurt, and that a duel ends.
+- How hard each rival is, and that the same seed, options and lines give the same ladder.
 - That the suspects are just the words that NOTES.md says.
-- All that's printed, including the announcements' words, the hints and the ending's table. test/duels.py plays whole duels against the built program at every clubhouse, and test/referee.py, which shares no code with it, checks each announcement against both histories.
+- All that's printed, including the announcements' words, the hints and the ending's table. test/duels.py plays whole duels against the built program at every clubhouse, and test/referee.py, which shares no code with it, checks each announcement against both histories. test/ladders.py does the same for whole ladders, and keeps its own lives, house rules and allowed words.
 
 ## The code
 
 | In src/ | Has |
 |-|-|
 | word, key, keypad, clubhouse | words, edit distance, and what can be typed at each door |
-| rule, wording, rulebook | what rules mean, how they're typed and read out, and the search for repairs |
+| rule, wording, house, rulebook | what rules mean, how they're typed and read out, which words are allowed, and the search for repairs |
 | secret, duel | the budget, the histories and the referee |
 | reach, suspects, view, game | what each player can know |
 | steps, proofs/reach | the proof that a repair never takes a password out of its suspects |
 | appraisal, computer, hints | weighing moves, for the computer and for you |
+| rival, shape, hunches, champion | the rivals, the words that they can say, and the champion's judgement |
 | bout | a game against the computer, and the proof that it plays blind |
-| command, narration, refusals, ending, session, main | the terminal |
+| ladder | the lives, and what each duel leaves for the next |
+| command, narration, ladder_screens, refusals, ending, session, main | the terminal |
