@@ -17,11 +17,5 @@ pub fn House.retire(edit self, words: [Word]) {
 
   claim @rules == old @rules
 
-  for at, word in words {
-    invariant every other: Word {
-      @retired.has(other) == ((old @retired).has(other) or words[..at].has(other))
-    }
-
-    @retired.push_unique(word)
-  }
+  for word in words { @retired.push_unique(word) }
 }

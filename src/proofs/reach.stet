@@ -185,6 +185,7 @@ proof fn cutting_divides(keys: [u8], cut: Int, keypad: Keypad) {
     and numbered(keys, keypad) / place == numbered(keys[..cut], keypad)
     and numbered(keys, keypad) % place == numbered(keys[cut..], keypad)
 
+  // The number is its head times the place, plus a tail that's less than the place.
   joining_multiplies(keys[..cut], keys[cut..], keypad)
   a_number_fits_its_digits(keys[cut..], keypad)
 }
