@@ -78,7 +78,7 @@ All of this holds for each rival, and under any house rules and retired words.
 - Recording a finished duel retires just the passwords in its two histories. Nothing else retires a word, or brings one back.
 - The computer's starting word comes from the seed, the number of duels played, the house rules and the retired words alone.
 - Recording a win moves you up one rival, and a loss costs one life. Only beating the champion or losing the last life leaves no next duel.
-- A rule is only kept if it was offered, and leaves at least 1,000 allowed words. Which rules are offered, and that the rest of those are accepted, are only tested.
+- A rule is only kept if it was offered, and leaves at least 1,000 allowed words. Which rules are offered, and that an offer which leaves enough is accepted, are only tested.
 
 These proofs stop at the referee, the computer and the ladder's records:
 - They take "obeys" and "open" from the code, so what a rule means and when it opens are only tested.

@@ -51,6 +51,7 @@ pub fn Bout.new(opening: Opening, rival: Rival, password: Word, budget: Size) ->
   proved require opening.house.admits(password)
   claim result.game.duel.book.house == opening.house
   claim result.game.duel.secret(:human).original == password
+  claim result.game.duel.secret(:computer).original == opening.computer_password
   claim identical(result.mind, Mind(rival, result.game.duel.book.allowed))
   claim every side: Side { result.game.duel.secret(side).edits_left == budget }
 
