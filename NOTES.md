@@ -1,8 +1,7 @@
 # Notes
 
 ## Open questions about the spec
-1. Which number does `keep N` take once there's a house rule? For now it's the rule's number on the board and in the ending, so the list then starts at 2, and `keep 1` is refused.
-2. Should a single duel against the rookie or the champion name its rival? For now only the replay line does, and winning it welcomes you to the club, as any single duel does.
+1. What should a repeated guess do once the computer has repaired its password? The old answer may no longer be true, and the word may even be the password: at seed 2, try glub7, `guess gulbo4`, `contain g`, `guess gulbo4`. Repeating that answer would break rule 7 below. So for now it's a reminder while the answer is still true, and otherwise an ordinary guess, which takes your turn and can win. A reminder after a repair thus tells you for free that the answer still holds. Treating every guess as new after a repair would stop that, but would charge you for the slip again.
 
 ## Rules that must always hold
 1. Nobody can impose a rule that their own current password breaks.
@@ -16,6 +15,7 @@
 9. Nobody ever starts with a password that breaks a house rule, or holds a retired one.
 10. No rival reads my password for its own starting word either. It may know only what earlier endings showed and what the doorkeeper announces.
 11. The same seed, options and typed lines give the same ladder.
+12. A reminder costs nothing and changes nothing: the rest of the duel, hints and all, goes just as if I hadn't typed that line.
 
 ## Other rules that a player would notice
 - A password is 4 to 6 keys from the clubhouse's keypad of ten.
@@ -27,6 +27,8 @@
 - Both sides hear whether a rule broke a password, what a repair cost, and each guess with its warmth.
 - A guess takes your turn, in place of a rule. A wrong one is told whether it's one edit from the password, two, or more.
 - A guess has to fit the keypad, but needn't obey the standing rules.
+- A guess is only a reminder if you've already had the same answer to that word in this duel. The doorkeeper repeats the answer, and it's still your move, any number of times. The computer doesn't hear of it, and the ending has no row for it.
+- Only your own accepted guesses count for a reminder: not the computer's, not a refused line, and not those of a ladder's earlier duels. While you owe a repair, a repeated guess is refused like any other.
 - The two passwords may be the same.
 - A hint's figures are counted over all the suspects, with the share rounded to a whole percent.
 - The suspects come from the doorkeeper's announcements alone. After a repair, they're the allowed words within its cost of an earlier suspect. So the list never misses the password, but holds words that it can't be.
@@ -41,12 +43,14 @@
 - A seed gives each rival the same clubhouse and first password.
 - In 200 duels, a player who picks hinted rules at random beats the rookie 110 to 180 times. One who picks the hint that breaks the most suspects beats the champion at most 45 times.
 - An unknown rival, or `--rival` with `--ladder`, is a usage error, with exit code 2.
+- A single duel names its rival only in the replay line, and winning it welcomes you to the club.
 - The replay line comes once, last. It has `--ladder`, or a single duel's rival unless that's the regular. A single duel that's left before it has a password has none.
 
 ### The ladder
 - Lives never come back. Only beating the champion welcomes you to the club, and only losing the last life shuts the door.
 - The first duel plays as `--rival rookie` does, hints and all. Each duel starts at round 1, with full budgets, and you move first.
 - After beating the rookie or the regular, you may keep one rule that either side made in that duel, even the last. If none was made, nothing is asked.
+- `keep N` takes the rule's number on the board, so after one house rule the list starts at 2.
 - A rule can't be kept if it would leave fewer than 1,000 allowed words once this duel's passwords are retired. `keep none` is always accepted.
 - House rules stand even before their kinds open. They're numbered first, in the order kept, and marked "house:".
 - A retired word isn't an allowed word, so it's never hinted, suspected or counted, and saves nobody from losing on edits.
