@@ -33,7 +33,7 @@ test "the player wins by exhausting the budget" with scenarios {
 }
 
 test "the player loses when a repair is out of reach" with scenarios {
-  lines = ["glub7"] + List.filled(20, "guess zzzz")
+  lines = ["glub7"] + ["zzzz", "zzzzz", "zzzzzz"].map(word => "guess {word}")
   expect_duel(lines, ["The computer wins", "You had 0.", "BROKEN"], options: "--edits 0")
 }
 
@@ -432,7 +432,7 @@ test "the doorkeeper says when the computer has no word that it can say aloud" w
 
 test "palindromes can be kept, and the next duel's menu is as ever" with scenarios {
   scenarios.run(main, autostart: false, () => {
-    duel = "g4444g\nrepeat\nlgllgl\n{"guess 4784\n".repeat(3)}palindrome\nguess bollob"
+    duel = "g4444g\nrepeat\nlgllgl\nguess 4784\nguess 4787\nguess 4788\npalindrome\nguess bollob"
 
     // Three of the 2,100 palindromes have just been retired.
     expect_in_order(climb([duel, "keep 6", "guug"], edits: 30), [
@@ -448,7 +448,7 @@ test "a rule that leaves too few words is refused, and another can be kept" with
   scenarios.run(main, autostart: false, () => {
     lines = [
       "glub7", "contain g", "guess bulgo4", "keep 1", "gu77ug", "repeat", "47gg74", "guess 4784",
-      "ougguo", "guess 4784", "guess 4784", "ogugo", "palindrome", "guess ogugo", "keep 7",
+      "ougguo", "guess 4787", "guess 4788", "ogugo", "palindrome", "guess ogugo", "keep 7",
       "keep 2",
     ]
 
