@@ -263,6 +263,13 @@ pub fn Duel.guess(edit self, word: Word) {
   pass_turn(edit @turn, edit @round, edit @active, edit @waiting)
 }
 
+// The answer to remind the player of, if they've already had it for this word. An answer that the
+// computer's repair has made false is no reminder: that word is worth a guess, and may even win.
+pub fn Duel.reminder(self, word: Word) -> Warmth? {
+  warmth = warmth_at(word.distance_to(@secret(:computer).password))
+  if @events.has(:guessed(:human, word, warmth)) { warmth } else { none }
+}
+
 // This takes the fields, because a Duel's claims don't hold in the middle of a move.
 fn pass_turn(edit turn: Side, edit round: Int, edit active: Secret, edit waiting: Secret) {
   turn = turn.rival()

@@ -67,6 +67,31 @@ test "a wrong guess is hot at one edit, warm at two, and cold beyond" {
   expect duel.events.last() == :guessed(:human, spelled(guess), warmth)
 }
 
+test "a reminder is of the player's own guess, and not of the computer's" {
+  var duel = duel_of("abba", "ball")
+  expect duel.reminder(spelled("bal7")) is none
+  duel.guess(spelled("bal7"))
+  duel.guess(spelled("7777"))
+  expect duel.reminder(spelled("bal7")) == :hot and duel.reminder(spelled("7777")) is none
+}
+
+test "after the computer's repair, only an answer that's still true is a reminder" {
+  (guess, reminder) = each(
+    ("ball7", none),  // It was hot, and is now right.
+    ("balll", some(Warmth.hot)),
+    ("aall", none),   // It was hot, and is now warm.
+    ("7al77", none),  // It was cold, and is now warm.
+    ("aaaaaa", some(Warmth.cold)),
+  )
+  var duel = duel_of("abb7", "ball")
+  duel.guess(spelled(guess))
+  duel.impose(typed("contain b"))
+  duel.impose(typed("contain 7"))
+  duel.repair(spelled("ball7"))
+  duel.impose(typed("contain a"))
+  expect duel.reminder(spelled(guess)) == reminder
+}
+
 test "the players may have the same password" {
   var duel = duel_of("abba", "abba")
   duel.guess(spelled("abba"))

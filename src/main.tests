@@ -456,3 +456,120 @@ test "a rule that leaves too few words is refused, and another can be kept" with
     expect_in_order(climb(lines, edits: 30), ["leave only 557 words", "2. house: repeat a key"])
   })
 }
+
+const move_prompt = "Your move: add a rule, or guess WORD. (menu, hint, suspects, help)\n"
+const hot = "\"Hot! One edit away,\" says the toad.\n"
+const warm = "\"Warm. Two edits away,\" says the toad.\n"
+const cold = "\"Cold. Three edits away or more,\" says the toad.\n"
+
+// All that a repeated guess prints.
+fn reminder_of(word: Str, answer: Str) -> Text {
+  "You've already guessed {word}, so it's still your move.\n{answer}\n{move_prompt}"
+}
+
+fn output_of(lines: [Str], options: Str = "") -> Text {
+  run = run_command("--seed 2 {options}", input: lines.join("\n"))
+  expect run.exit_code == 0 and run.stderr == ""
+  run.stdout
+}
+
+test "a repeated guess is a reminder each time, and has no row in the ending" with scenarios {
+  scenarios.run(main, autostart: false, () => {
+    output = output_of(["glub7", "guess bulbo8", "guess bulbo8", "GUESS BULBO8", "guess bulbo4"])
+    reminder = reminder_of("bulbo8", hot)
+    histories = """
+        glub7      bulbo4
+        |          |             you guessed bulbo8: hot
+        |          |          1. computer: end with a digit
+        |          GUESSED       you guessed bulbo4: right
+        glub7      bulbo4
+      """
+    expect_in_order(output, [
+      "=== Round 2",
+      "{move_prompt}{reminder}{reminder}\nYou guess bulbo4.",
+      "You win!",
+      histories,
+    ])
+    expect output.count("=== Round") == 2
+  })
+}
+
+test "each word is reminded of its own answer" with scenarios {
+  expect_duel(
+    ["glub7", "guess bulba8", "guess zzzz", "guess bulba8", "guess zzzz", "rules"],
+    [
+      "{reminder_of("bulba8", warm)}{reminder_of("zzzz", cold)}\n=== Round 3",
+      "???     6 edits left, hiding among 590 words",
+    ],
+  )
+}
+
+test "against every rival, a duel goes on as if a reminder hadn't been asked for" with scenarios {
+  scenarios.run(main, autostart: false, () => {
+    options = each("", "--rival rookie", "--rival champion", "--ladder")
+    before = ["glub7", "guess bulbo8", "contain b"]
+    after = ["hint", "suspects", "quit"]
+    output = output_of(before[..] + ["guess bulbo8"] + after, options)
+    reminder = reminder_of("bulbo8", hot)
+    expect output.count(reminder) == 1
+    expect output.replace(reminder, "") == output_of(before[..] + after, options)
+  })
+}
+
+test "a repeated guess waits for a repair, and is then a reminder" with scenarios {
+  expect_duel(
+    ["zaza", "guess bulbo8", "guess bulbo8", "zaza4", "guess bulbo8", "rules"],
+    [
+      "(hint)\nRepair your password first. Type the new one, as a single word.\n\nYou whisper",
+      "{reminder_of("bulbo8", hot)}\n=== Round 2",
+      "zaza4   5 edits left",
+    ],
+  )
+}
+
+test "a word that only the computer has guessed is an ordinary guess" with scenarios {
+  expect_duel(
+    ["bal4", "not repeat", "length 4", "guess lab4"],
+    ["The computer guesses lab4.", "You guess lab4.\n{cold}\nThe computer ", "you guessed lab4"],
+    options: "--rival champion",
+  )
+}
+
+test "a guess from a ladder's earlier duel is an ordinary guess" with scenarios {
+  expect_duel(
+    ["glub7", "guess bulbo8", "guess bulbo4", "keep none", "zulu4", "guess bulbo8", "guess bulbo8"],
+    ["=== Duel 2", "You guess bulbo8.\n{cold}", "=== Round 2", reminder_of("bulbo8", cold)],
+    options: "--ladder",
+  )
+}
+
+test "a refused guess is refused again" with scenarios {
+  scenarios.run(main, autostart: false, () => {
+    output = output_of(["glub7", "guess xxxx", "guess xxxx"])
+    expect output.count("The door has only these keys") == 2 and not output.contains("already")
+  })
+}
+
+test "a word that was guessed before wins, once the computer has repaired to it" with scenarios {
+  expect_duel(
+    ["glub7", "guess gulbo4", "contain g", "guess gulbo4"],
+    ["You guess gulbo4.\n{hot}", "whispers a new password", "That's the word!", "You win!"],
+  )
+}
+
+test "a guess whose answer a repair has changed takes a turn, once" with scenarios {
+  expect_duel(
+    ["glub7", "guess bulbo8", "contain g", "guess bulbo8", "gblo7", "guess bulbo8"],
+    [
+      "You guess bulbo8.\n{hot}",
+      "whispers a new password",
+      "You guess bulbo8.\n{warm}",
+      "=== Round 4",
+      reminder_of("bulbo8", warm),
+    ],
+  )
+}
+
+test "help says that a repeated guess is a reminder" with scenarios {
+  expect_duel(["help"], ["guess WORD", "already guessed it in this duel", "and move again."])
+}

@@ -39,6 +39,8 @@ pub const help = """
     a rule       such as "contain a" or "not end digit". Your password must obey
                  it, and from then on it binds you both.
     guess WORD   If it's right, you win. If not, you hear how near it came.
+                 If you've already guessed it in this duel, and the answer is
+                 still true, you're reminded of it and move again.
 
   When a rule breaks your password, type a new one that obeys every rule. Each
   key that you insert, delete or replace costs an edit. If no repair fits what's
@@ -180,9 +182,17 @@ pub fn announcement(event: Event, club: Clubhouse) -> Text {
     :repaired(:computer, cost) => "The computer whispers a new password, and pays {edits(cost)}."
     :guessed(guesser, guess, warmth) => {
       guesses = if guesser == :human { "You guess" } else { "The computer guesses" }
-      "{guesses} {guess}.\n\"{reply_to_guess(warmth)}\" says the {club.doorkeeper}."
+      "{guesses} {guess}.\n{answer_line(warmth, club)}"
     }
   }
+}
+
+pub fn reminder(guess: Word, warmth: Warmth, club: Clubhouse) -> Text {
+  "You've already guessed {guess}, so it's still your move.\n{answer_line(warmth, club)}"
+}
+
+fn answer_line(warmth: Warmth, club: Clubhouse) -> Text {
+  "\"{reply_to_guess(warmth)}\" says the {club.doorkeeper}."
 }
 
 table reply_to_guess(warmth: Warmth) -> Str {

@@ -183,6 +183,12 @@ fn Session.play_duel(edit self) {
 }
 
 fn Session.play_human(edit self, move: Move) {
+  if move is :guess(word) and @bout.game.duel.reminder(word) is some(warmth) {
+    Console.print(narration.reminder(word, warmth, @club))
+    Console.print("\n{narration.prompt(@bout.human_view())}")
+    return
+  }
+
   event = @bout.play_human(move) catch failure {
     view = @bout.human_view()
     Console.print(match failure {
