@@ -75,6 +75,8 @@ pub type Duel {
   claim if @stage == :unmasked {
     @events.last() == :guessed(@turn.rival(), @active.password, :right)
   }
+  // A right guess ends the duel.
+  claim @stage == :unmasked or every event in @events { event is not :guessed(_, _, :right) }
   // Nothing but a repair changes a password, a history or a budget.
   claim every method except [repair] { @has_secrets_of(old self) }
 
@@ -266,6 +268,17 @@ pub fn Duel.guess(edit self, word: Word) {
 // The answer to remind the player of, if they've already had it for this word. An answer that the
 // computer's repair has made false is no reminder: that word is worth a guess, and may even win.
 pub fn Duel.reminder(self, word: Word) -> Warmth? {
+  // A reminder repeats an answer to the player's own guess, which is true of the password now.
+  spec password = @secret(:computer).password
+  claim every told: Warmth {
+    (result == told)
+      == (@events.has(:guessed(:human, word, told)) and told.is_true_of(word, password))
+  }
+
+  // It never stands in the way of a winning guess.
+  claim if word == password and @winner() is none { result is none }
+
+  proof only_the_same_word_is_free(word, password)
   warmth = warmth_at(word.distance_to(@secret(:computer).password))
   if @events.has(:guessed(:human, word, warmth)) { warmth } else { none }
 }

@@ -183,6 +183,13 @@ fn Session.play_duel(edit self) {
 }
 
 fn Session.play_human(edit self, move: Move) {
+  // A reminder changes nothing, not even the hints' random numbers. Any other move is tried.
+  claim if move is :guess(word) and (old @bout).game.duel.reminder(word) is not none {
+    identical(self, old self)
+  } else {
+    Bout.play_human(_, move) called
+  }
+
   if move is :guess(word) and @bout.game.duel.reminder(word) is some(warmth) {
     Console.print(narration.reminder(word, warmth, @club))
     Console.print("\n{narration.prompt(@bout.human_view())}")
