@@ -13,7 +13,7 @@ def is_prompted(text, prompts=PROMPTS):
 class Door:
     def __init__(self, *options):
         command = [os.environ["PROGRAM"], *map(str, options)]
-        self.transcript = ""
+        self.lines, self.replies, self.transcript = [], [], ""
         self.process = subprocess.Popen(command, stdin=subprocess.PIPE, stdout=subprocess.PIPE, text=True)
 
     def read(self):
@@ -33,7 +33,13 @@ class Door:
 
     def say(self, line):
         print(line, file=self.process.stdin, flush=True)
-        return self.read()
+        self.lines.append(line)
+        self.replies.append(self.read())
+        return self.replies[-1]
+
+    def replay(self, lines):
+        """Returns all that another run with the same options prints for these lines."""
+        return subprocess.run(self.process.args, input="\n".join(lines), capture_output=True, text=True).stdout
 
     def wait(self):
         """Returns the exit code."""

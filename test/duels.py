@@ -1,8 +1,9 @@
 #!/usr/bin/env python3
 """Plays whole duels against the built program through pipes, answering each prompt as it comes.
 
-It takes its moves from the hints. Afterward it checks the ending's histories against what it typed,
-and has referee.py check every announcement against those histories. Pass a number to play more duels.
+It takes its moves from the hints, and now and then repeats a guess. Afterward it checks the ending's
+histories against what it typed, and has referee.py check every announcement against those histories.
+Pass a number to play more duels.
 """
 import random
 import re
@@ -13,11 +14,15 @@ from referee import HUMAN, audit, distance, events_in
 
 
 def choose_move(door, rng):
+    # These include the computer's guesses, and those of a ladder's earlier duels.
+    guessed = [event.move for event in events_in(door.transcript) if event.kind == "guess"]
+    if guessed and rng.random() < 0.4:
+        return "guess " + rng.choice(guessed)
     lineup = door.say("suspects").splitlines()
     if "can only be" in lineup[0]:
         return "guess " + lineup[0].split()[-1].rstrip(".")
     ideas = re.findall(r"^  (.+?)  +\d+%", door.say("hint"), re.M)
-    if not ideas or ("these" in lineup[0] and rng.random() < 0.6):
+    if not ideas or rng.random() < (0.6 if "these" in lineup[0] else 0.25):
         return "guess " + rng.choice(lineup[1].split())
     return rng.choice(ideas)
 
@@ -51,7 +56,19 @@ def play(seed, budget):
     assert door.wait() == 0
     print(text)
     check_ending(door.transcript, typed, budget)
+    check_reminders_are_free(door)
     return "".join(keys)
+
+
+def check_reminders_are_free(door):
+    """Checks that a replay without the lines that drew a reminder prints all the rest."""
+    lines, rest = [], door.transcript
+    for line, reply in zip(door.lines, door.replies):
+        if reply.startswith("You've already guessed"):
+            rest = rest.replace(reply, "", 1)
+        else:
+            lines.append(line)
+    assert door.replay(lines) == rest, door.transcript
 
 
 def check_ending(text, typed, budget, house_rules=()):
@@ -63,7 +80,7 @@ def check_ending(text, typed, budget, house_rules=()):
     events = events_in(text)
     winner = audit(events, [typed, theirs], house_rules)
     assert ("=== You win!" if winner == HUMAN else "=== The computer wins") in text
-    turns = [event for event in events if event.kind != "repair"]
+    turns = [event for event in events if event.kind in ("rule", "guess")]
     for row, event in zip(rows[1 + len(house_rules):-2], turns, strict=True):
         mover = "you" if event.side == HUMAN else "computer"
         assert (f". {mover}: {event.move}" if event.kind == "rule" else f" {mover} guessed {event.move}:") in row

@@ -6,11 +6,10 @@ Each duel is checked as in duels.py. Pass a number to play more ladders.
 import itertools
 import random
 import re
-import subprocess
 import sys
 
 from door import Door, is_prompted
-from duels import check_ending, choose_move
+from duels import check_ending, check_reminders_are_free, choose_move
 from referee import HUMAN, events_in, meaning
 
 RIVALS = ("rookie", "regular", "champion")
@@ -20,20 +19,13 @@ class Climber(Door):
     def __init__(self, seed, budget):
         super().__init__("--seed", seed, "--edits", budget, "--ladder")
         self.rng, self.budget = random.Random(seed), budget
-        self.lines, self.house_rules, self.retired = [], [], set()
+        self.house_rules, self.retired = [], set()
         keys = re.findall(r"\[(.)\]", self.read())
         self.allowed = ["".join(word) for length in (4, 5, 6) for word in itertools.product(keys, repeat=length)]
 
-    def say(self, line):
-        self.lines.append(line)
-        return super().say(line)
-
-    def replay(self):
-        return subprocess.run(self.process.args, input="\n".join(self.lines), capture_output=True, text=True).stdout
-
     def peek(self):
         """Returns the computer's password, from the ending of a replay that stops here."""
-        return self.replay().split("COMPUTER\n")[-1].split("\n\n")[0].splitlines()[-2].split()[1]
+        return self.replay(self.lines).split("COMPUTER\n")[-1].split("\n\n")[0].splitlines()[-2].split()[1]
 
     def duel(self, rung):
         """Plays and checks one duel, and returns what it printed."""
@@ -97,7 +89,8 @@ def climb(seed, budget):
         if is_asked:
             climber.keep_one(rules)
 
-    assert climber.wait() == 0 and climber.replay() == climber.transcript
+    assert climber.wait() == 0 and climber.replay(climber.lines) == climber.transcript
+    check_reminders_are_free(climber)
     assert re.findall(r"^  \d\. the (\w+) +won by (.+), (.+)$", text, re.M) == rows, text
     print(seed, climber.house_rules, rows)
     return wins == 3

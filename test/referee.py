@@ -72,23 +72,27 @@ def reply_to(guess, password):
 
 
 # `side` is who moved. `move` is a rule's sentence, a guess, or None for a repair. `verdict` is
-# whether the rule broke the rival's password, the reply to the guess, or the repair's cost.
+# whether the rule broke the rival's password, the reply to the guess, or the repair's cost. A
+# reminder is recorded as its guess would be.
 Event = namedtuple("Event", "kind side move verdict")
 HUMAN, COMPUTER = 0, 1
 ANNOUNCEMENT = re.compile(
     r'^(You|The computer) (?:decrees?:\n  "Your password must (.+)\."\n(?:  \(.+\)\n)?'
     r"The \w+ .+\. (Your|The computer's) password (is broken!|already obeys\.)"
     r'|guess(?:es)? (\w+)\.\n"(.+)" says the \w+\.'
-    r"|whispers? .+, and pays? (\d+) edits?\.)$", re.M)
+    r"|whispers? .+, and pays? (\d+) edits?\.)$"
+    r"|^You've already guessed (\w+), so it's still your move\.\n" r'"(.+)" says the \w+\.$', re.M)
 
 
 def events_in(transcript):
     events = []
-    for mover, rule, victim, fate, guess, reply, cost in ANNOUNCEMENT.findall(transcript):
+    for mover, rule, victim, fate, guess, reply, cost, repeated, old_reply in ANNOUNCEMENT.findall(transcript):
         side = HUMAN if mover == "You" else COMPUTER
         if rule:
             assert (victim == "Your") == (side == COMPUTER), transcript
             events.append(Event("rule", side, rule, fate == "is broken!"))
+        elif repeated:
+            events.append(Event("reminder", HUMAN, repeated, old_reply))
         elif guess:
             events.append(Event("guess", side, guess, reply))
         else:
@@ -102,6 +106,7 @@ def audit(events, histories, house_rules=()):
     passwords = [words.pop(0) for words in histories]
     rules, turn, is_broken = [meaning(rule) for rule in house_rules], HUMAN, False
     assert all(obeys(word) for obeys in rules for word in passwords), (house_rules, passwords)
+    answers = set()
     for event in events:
         kind, side, move, verdict = event
         assert side == turn and is_broken == (kind == "repair"), event
@@ -113,7 +118,12 @@ def audit(events, histories, house_rules=()):
         elif kind == "guess":
             assert verdict == reply_to(move, passwords[1 - side]), (event, passwords)
             assert verdict != REPLIES[0] or event is events[-1], event
+            if side == HUMAN:
+                assert (move, verdict) not in answers, event
+                answers.add((move, verdict))
             turn = 1 - side
+        elif kind == "reminder":
+            assert (move, verdict) in answers and verdict == reply_to(move, passwords[COMPUTER]), (event, passwords)
         else:
             word = histories[side].pop(0)
             assert all(obeys(word) for obeys in rules), (event, word)
