@@ -238,6 +238,15 @@ test "every rival starts with the seed's password, and is named for a replay" wi
   })
 }
 
+test "a single duel names its rival only for a replay, and winning it welcomes you" with scenarios {
+  scenarios.run(main, autostart: false, () => {
+    rival = each("rookie", "champion")
+    output = output_of(["glub7", "guess bulbo4"], "--rival {rival}")
+    expect output.count(rival) == 1 and output.ends_with("--rival {rival}\n")
+    expect output.contains("Welcome to the Order of the Damp Sock!")
+  })
+}
+
 test "naming the regular prints just what leaving it out does" with scenarios {
   scenarios.run(main, autostart: false, () => {
     input = "glub7\ncontain g\nend digit\nquit"
