@@ -33,6 +33,8 @@ It ends with both words' histories:
 | `suspects` | see the words that the computer's password could still be |
 | `help`, `quit` | read how to play, or leave |
 
+If you guess a word that you've already guessed in this duel, the doorkeeper reminds you of its answer and you move again, unless the computer's repair has changed that answer, which makes it an ordinary guess.
+
 The suspects come from the doorkeeper's announcements alone. You may do better: the computer starts with a word that can be said aloud, and always makes one of the cheapest repairs.
 
 ## Rivals
@@ -70,6 +72,8 @@ All of this holds for each rival, and under any house rules and retired words.
 - When the referee refuses a move, its reason is true.
 - You lose on edits exactly when a rule breaks your password and no repair is affordable. A guess wins exactly when it's the rival's current password.
 - The referee announces each move, and tells the truth about whether a rule broke a password, what a repair cost and how warm a guess was.
+- A guess draws a reminder exactly when you've had an answer to that word in this duel that's true of the computer's password now. So a guess of its password is never a reminder.
+- A reminder changes nothing: not the duel, the computer's mind, or the random numbers of the computer or the hints.
 - The referee's history of a password has every version of it, in order.
 - The computer doesn't read your password. Take two duels with the same seed, budget, rival and earlier duels, in which you have any two passwords and make any moves. The computer makes the same moves in both, until the referee announces different things or one duel ends. That covers its lists of suspects, the champion's hunches and its random numbers.
 - Each password is always among its suspects.
@@ -80,13 +84,13 @@ All of this holds for each rival, and under any house rules and retired words.
 - Recording a win moves you up one rival, and a loss costs one life. Only beating the champion or losing the last life leaves no next duel.
 - A rule is only kept if it was offered, and leaves at least 1,000 allowed words. Which rules are offered, and that an offer which leaves enough is accepted, are only tested.
 
-These proofs stop at the referee, the computer and the ladder's records:
+These proofs stop at the referee, the computer, the handling of a reminder and the ladder's records:
 - They take "obeys" and "open" from the code, so what a rule means and when it opens are only tested.
 - They're about moves and announcements as values. Reading a line as a move, and putting an announcement into words, are only tested.
 - They're about calls that return, and don't rule out a crash.
 - The proof about your password starts from the seed that main passes on, which is `--seed` or else a random one.
 
-The compiler also enforces that the computer's modules can't ask the referee for a password, that the ending is the only screen that can ask for the computer's, that only the ladder can ask for a finished duel's passwords, and that only src/bout.stet can change the game in play or ask the computer for a move.
+The compiler also enforces that the computer's modules can't ask the referee for a password, that the ending is the only screen that can ask for the computer's, that only the ladder can ask for a finished duel's passwords, that only src/session.stet can ask for a reminder, and that only src/bout.stet can change the game in play or ask the computer for a move.
 
 ## What's checked at run time
 
@@ -100,7 +104,7 @@ The program would crash rather than go on if a move came at the wrong stage of a
 - That the computer starts with a word that can be said aloud if one is allowed, that it picks rules that hurt, and that a duel ends.
 - How hard each rival is, and that the same seed, options and lines give the same ladder.
 - That the suspects are just the words that NOTES.md says.
-- All that's printed, including the announcements' words, the hints and the ending's table. test/duels.py plays whole duels against the built program at every clubhouse, and test/referee.py, which shares no code with it, checks each announcement against both histories. test/ladders.py does the same for whole ladders, and keeps its own lives, house rules and allowed words.
+- All that's printed, including the announcements' words, the hints and the ending's table. test/duels.py plays whole duels against the built program at every clubhouse, and test/referee.py, which shares no code with it, checks each announcement and reminder against both histories. A replay without the reminded guesses has to print the rest unchanged. test/ladders.py does the same for whole ladders, and keeps its own lives, house rules and allowed words.
 
 ## The code
 
