@@ -65,32 +65,37 @@ That player starts with a word that can be said aloud, takes a hinted repair, pa
 
 ## What's proved
 
-All of this holds for each rival, and under any house rules and retired words.
+The referee is the code that judges moves for the doorkeeper. All of this holds for each rival, and under any house rules and retired words.
 
 - A rule is accepted exactly when its author's current password obeys it, its kind is open, and it shuts out some word that's still allowed.
 - A repair is accepted exactly when it obeys every standing rule, isn't retired and fits the budget. It costs exactly its edit distance, and nothing else costs edits.
 - When the referee refuses a move, its reason is true.
 - You lose on edits exactly when a rule breaks your password and no repair is affordable. A guess wins exactly when it's the rival's current password.
 - The referee announces each move, and tells the truth about whether a rule broke a password, what a repair cost and how warm a guess was.
-- A guess draws a reminder exactly when you've had an answer to that word in this duel that's true of the computer's password now. So a guess of its password is never a reminder.
+- You get a reminder exactly when you've already guessed that word in this duel, and the answer you got is true now. So a reminder never hides a winning guess.
 - A reminder changes nothing: not the duel, the computer's mind, or the random numbers of the computer or the hints.
 - The referee's history of a password has every version of it, in order.
 - The computer doesn't read your password. Take two duels with the same seed, budget, rival and earlier duels, in which you have any two passwords and make any moves. The computer makes the same moves in both, until the referee announces different things or one duel ends. That covers its lists of suspects, the champion's hunches and its random numbers.
 - Each password is always among its suspects.
-- The referee never refuses a move of the computer's, and its repairs are the cheapest there are. When it has a turn and one suspect left, it wins.
+- The computer never tries a move that the referee would refuse, and always makes one of the cheapest repairs. When it has a turn and one suspect left, it wins.
 - Nobody starts with a password that breaks a house rule, or ever holds a retired one.
-- Recording a finished duel retires just the passwords in its two histories. Nothing else retires a word, or brings one back.
+- A finished duel retires just the passwords in its two histories. Nothing else retires a word, or brings one back.
 - The computer's starting word comes from the seed, the number of duels played, the house rules and the retired words alone.
-- Recording a win moves you up one rival, and a loss costs one life. Only beating the champion or losing the last life leaves no next duel.
+- A win moves you up one rival, and a loss costs one life. The ladder is over only when you beat the champion or lose your last life.
 - A rule is only kept if it was offered, and leaves at least 1,000 allowed words. Which rules are offered, and that an offer which leaves enough is accepted, are only tested.
 
 These proofs stop at the referee, the computer, the handling of a reminder and the ladder's records:
 - They take "obeys" and "open" from the code, so what a rule means and when it opens are only tested.
-- They're about moves and announcements as values. Reading a line as a move, and putting an announcement into words, are only tested.
-- They're about calls that return, and don't rule out a crash.
-- The proof about your password starts from the seed that main passes on, which is `--seed` or else a random one.
+- Reading the options, reading a line as a move, and putting an announcement into words are only tested.
+- Lives, rivals and retired words are proved right for each duel that the ladder records. That it records every finished duel, once, is only tested.
+- The counts of 1,000 words and of one suspect rely on no word being listed twice, which is only tested.
+- No proof rules out a crash or a hang.
 
-The compiler also enforces that the computer's modules can't ask the referee for a password, that the ending is the only screen that can ask for the computer's, that only the ladder can ask for a finished duel's passwords, that only src/session.stet can ask for a reminder, and that only src/bout.stet can change the game in play or ask the computer for a move.
+The compiler also enforces that:
+- The computer's modules can't ask the referee for a password.
+- The ending is the only screen that can ask the referee for the computer's password. That doesn't prove that it stays hidden until then: src/session.stet is handed each of the computer's repairs, and no proof or test stops it from printing one.
+- Only the ladder can ask for a finished duel's passwords, and only src/session.stet for a reminder.
+- Only src/bout.stet can change the game in play or ask the computer for a move.
 
 ## What's checked at run time
 
