@@ -559,23 +559,49 @@ test "a refused guess is refused again" with scenarios {
   })
 }
 
+const tried_before = "You've tried it before, but the computer has repaired its password since.\n"
+
 test "a word that was guessed before wins, once the computer has repaired to it" with scenarios {
   expect_duel(
     ["glub7", "guess gulbo4", "contain g", "guess gulbo4"],
-    ["You guess gulbo4.\n{hot}", "whispers a new password", "That's the word!", "You win!"],
+    [
+      "You guess gulbo4.\n{hot}",
+      "whispers a new password",
+      "You guess gulbo4.\n{tried_before}\"That's the word!\" says the toad.\n",
+      "You win!",
+    ],
   )
 }
 
 test "a guess whose answer a repair has changed takes a turn, once" with scenarios {
   expect_duel(
-    ["glub7", "guess bulbo8", "contain g", "guess bulbo8", "gblo7", "guess bulbo8"],
+    ["glub7", "guess bulbo8", "contain g", "guess bulbo8", "glubo7", "guess bulbo8"],
     [
       "You guess bulbo8.\n{hot}",
       "whispers a new password",
-      "You guess bulbo8.\n{warm}",
+      "You guess bulbo8.\n{tried_before}{warm}",
+      "have b somewhere before o",
       "=== Round 4",
+      "You whisper your new password",
       reminder_of("bulbo8", warm),
     ],
+  )
+}
+
+test "a guess whose answer a repair hasn't changed takes a turn too" with scenarios {
+  crab = "\"Hot! One edit away,\" says the crab.\n"
+  expect_duel(
+    ["deob6", "guess pdeib6", "contain d", "guess pdeib6", "suspects"],
+    [
+      "You guess pdeib6.\n{crab}",
+      "hiding among 29 words",
+      "You guess pdeib6.\n{tried_before}{crab}\nThe computer ",
+      "=== Round 4",
+      "The computer's password can only be deib6.",
+      "you guessed pdeib6: hot",
+      "you guessed pdeib6: hot",
+    ],
+    seed: 345,
   )
 }
 
