@@ -283,6 +283,13 @@ pub fn Duel.reminder(self, word: Word) -> Warmth? {
   if @events.has(:guessed(:human, word, warmth)) { warmth } else { none }
 }
 
+// A reminder tells the player nothing new. Whether there is one, and what it says, are the same in
+// any two duels that have had the same announcements, whatever their passwords are.
+pub proof fn reminders_follow_from_announcements(a: Duel, b: Duel, word: Word) {
+  require a.events == b.events
+  claim a.reminder(word) == b.reminder(word)
+}
+
 // This takes the fields, because a Duel's claims don't hold in the middle of a move.
 fn pass_turn(edit turn: Side, edit round: Int, edit active: Secret, edit waiting: Secret) {
   turn = turn.rival()

@@ -41,3 +41,26 @@ test "the suspects are just the words that the announcements leave" (seed: u32) 
     }
   }
 }
+
+test "a reminder is true of every suspect, so it rules none of them out" (seed: u32) {
+  var rng = random.new(seed)
+  keypad = Keypad("a7")
+  words = keypad.passwords()
+  var game = Game(Duel(keypad, any_of(words, edit rng), any_of(words, edit rng), 20))
+  while game.duel.winner() is none {
+    view = game.view(game.duel.turn)
+    is_guessing = game.duel.turn == :human and not view.must_repair and rng.chance(0.3)
+    move: Move = if is_guessing {
+      :guess(any_of(words, edit rng))
+    } else {
+      wild_move(view, edit rng)
+    }
+
+    _ = game.play(move) catch _ { continue }
+    for word in words {
+      told = game.duel.reminder(word) else continue
+      suspects = game.view(:human).suspects
+      expect suspects.all(suspect => min(word.distance_to(suspect), 3) == Int(told))
+    }
+  }
+}

@@ -73,20 +73,22 @@ def reply_to(guess, password):
 
 # `side` is who moved. `move` is a rule's sentence, a guess, or None for a repair. `verdict` is
 # whether the rule broke the rival's password, the reply to the guess, or the repair's cost. A
-# reminder is recorded as its guess would be.
-Event = namedtuple("Event", "kind side move verdict")
+# reminder is recorded as its guess would be. `is_retry` is whether a guess was said to have been
+# tried before.
+Event = namedtuple("Event", "kind side move verdict is_retry", defaults=[False])
 HUMAN, COMPUTER = 0, 1
 ANNOUNCEMENT = re.compile(
     r'^(You|The computer) (?:decrees?:\n  "Your password must (.+)\."\n(?:  \(.+\)\n)?'
     r"The \w+ .+\. (Your|The computer's) password (is broken!|already obeys\.)"
-    r'|guess(?:es)? (\w+)\.\n"(.+)" says the \w+\.'
+    r"|guess(?:es)? (\w+)\.\n(You've tried it before, but the computer has repaired its password since\.\n)?"
+    r'"(.+)" says the \w+\.'
     r"|whispers? .+, and pays? (\d+) edits?\.)$"
     r"|^You've already guessed (\w+), so it's still your move\.\n" r'"(.+)" says the \w+\.$', re.M)
 
 
 def events_in(transcript):
     events = []
-    for mover, rule, victim, fate, guess, reply, cost, repeated, old_reply in ANNOUNCEMENT.findall(transcript):
+    for mover, rule, victim, fate, guess, retry, reply, cost, repeated, old_reply in ANNOUNCEMENT.findall(transcript):
         side = HUMAN if mover == "You" else COMPUTER
         if rule:
             assert (victim == "Your") == (side == COMPUTER), transcript
@@ -94,7 +96,7 @@ def events_in(transcript):
         elif repeated:
             events.append(Event("reminder", HUMAN, repeated, old_reply))
         elif guess:
-            events.append(Event("guess", side, guess, reply))
+            events.append(Event("guess", side, guess, reply, bool(retry)))
         else:
             events.append(Event("repair", side, None, int(cost)))
     return events
@@ -106,9 +108,9 @@ def audit(events, histories, house_rules=()):
     passwords = [words.pop(0) for words in histories]
     rules, turn, is_broken = [meaning(rule) for rule in house_rules], HUMAN, False
     assert all(obeys(word) for obeys in rules for word in passwords), (house_rules, passwords)
-    answers = set()
+    tried, answers = set(), {}  # The answers are those since the computer's last repair.
     for event in events:
-        kind, side, move, verdict = event
+        kind, side, move, verdict, is_retry = event
         assert side == turn and is_broken == (kind == "repair"), event
         if kind == "rule":
             obeys = meaning(move)
@@ -118,16 +120,20 @@ def audit(events, histories, house_rules=()):
         elif kind == "guess":
             assert verdict == reply_to(move, passwords[1 - side]), (event, passwords)
             assert verdict != REPLIES[0] or event is events[-1], event
+            assert is_retry == (side == HUMAN and move in tried), event
             if side == HUMAN:
-                assert (move, verdict) not in answers, event
-                answers.add((move, verdict))
+                assert move not in answers, event
+                tried.add(move)
+                answers[move] = verdict
             turn = 1 - side
         elif kind == "reminder":
-            assert (move, verdict) in answers and verdict == reply_to(move, passwords[COMPUTER]), (event, passwords)
+            assert verdict == answers.get(move) == reply_to(move, passwords[COMPUTER]), (event, passwords)
         else:
             word = histories[side].pop(0)
             assert all(obeys(word) for obeys in rules), (event, word)
             assert verdict == distance(passwords[side], word), (event, word)
             passwords[side], is_broken = word, False
+            if side == COMPUTER:
+                answers.clear()
     assert histories == [[], []] and (is_broken or events[-1].verdict == REPLIES[0]), events
     return events[-1].side
