@@ -1,7 +1,7 @@
 # Notes
 
 ## Open questions about the spec
-1. What should a repeated guess do once the computer has repaired its password? The old answer may no longer be true, and the word may even be the password: at seed 2, try glub7, `guess gulbo4`, `contain g`, `guess gulbo4`. Repeating that answer would break rule 7 below. So for now it's a reminder while the answer is still true, and otherwise an ordinary guess, which takes your turn and can win. A reminder after a repair thus tells you for free that the answer still holds. Treating every guess as new after a repair would stop that, but would charge you for the slip again.
+None.
 
 ## Rules that must always hold
 1. Nobody can impose a rule that their own current password breaks.
@@ -16,6 +16,7 @@
 10. No rival reads my password for its own starting word either. It may know only what earlier endings showed and what the doorkeeper announces.
 11. The same seed, options and typed lines give the same ladder.
 12. A reminder costs nothing and changes nothing: the rest of the duel, hints and all, goes just as if I hadn't typed that line.
+13. A reminder tells me nothing new. Whether I get one, and what it says, follow from what the doorkeeper has already announced.
 
 ## Other rules that a player would notice
 - A password is 4 to 6 keys from the clubhouse's keypad of ten.
@@ -27,8 +28,9 @@
 - Both sides hear whether a rule broke a password, what a repair cost, and each guess with its warmth.
 - A guess takes your turn, in place of a rule. A wrong one is told whether it's one edit from the password, two, or more.
 - A guess has to fit the keypad, but needn't obey the standing rules.
-- A guess is only a reminder if you've already had the same answer to that word in this duel. The doorkeeper repeats the answer, and it's still your move, any number of times. The computer doesn't hear of it, and the ending has no row for it.
-- Only your own accepted guesses count for a reminder: not the computer's, not a refused line, and not those of a ladder's earlier duels. While you owe a repair, a repeated guess is refused like any other.
+- A word can draw a reminder any number of times. The computer doesn't hear of a reminder, and the ending has no row for it.
+- A word that you last guessed before the computer's last repair is an ordinary guess, whatever its answer, with a line that says why. It narrows the suspects, and has a row in the ending.
+- Only your own accepted guesses count for a reminder, or for that line: not the computer's, not a refused line, and not those of a ladder's earlier duels. While you owe a repair, a repeated guess is refused like any other.
 - The two passwords may be the same.
 - A hint's figures are counted over all the suspects, with the share rounded to a whole percent.
 - The suspects come from the doorkeeper's announcements alone. After a repair, they're the allowed words within its cost of an earlier suspect. So the list never misses the password, but holds words that it can't be.

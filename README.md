@@ -33,7 +33,7 @@ It ends with both words' histories:
 | `suspects` | see the words that the computer's password could still be |
 | `help`, `quit` | read how to play, or leave |
 
-If you guess a word that you've already guessed in this duel, the doorkeeper reminds you of its answer and you move again, unless the computer's repair has changed that answer, which makes it an ordinary guess.
+If you've already guessed a word in this duel, and the computer hasn't repaired its password since, the doorkeeper reminds you of its answer and you move again. Your own repairs don't matter. Once the computer has repaired, the word is an ordinary guess, whatever its answer: it takes your turn and can win, and you're told that you've tried it before.
 
 The suspects come from the doorkeeper's announcements alone. You may do better: the computer starts with a word that can be said aloud, and always makes one of the cheapest repairs.
 
@@ -72,7 +72,8 @@ The referee is the code that judges moves for the doorkeeper. All of this holds 
 - When the referee refuses a move, its reason is true.
 - You lose on edits exactly when a rule breaks your password and no repair is affordable. A guess wins exactly when it's the rival's current password.
 - The referee announces each move, and tells the truth about whether a rule broke a password, what a repair cost and how warm a guess was.
-- You get a reminder exactly when you've already guessed that word in this duel, and the answer you got is true now. So a reminder never hides a winning guess.
+- You get a reminder exactly when you've already guessed that word in this duel, and the computer hasn't repaired since. It repeats the answer that you got, which is still true, so it never hides a winning guess.
+- A reminder tells you nothing new. Any two duels with the same announcements have the same reminders, whatever the passwords are.
 - A reminder changes nothing: not the duel, the computer's mind, or the random numbers of the computer or the hints.
 - The referee's history of a password has every version of it, in order.
 - The computer doesn't read your password. Take two duels with the same seed, budget, rival and earlier duels, in which you have any two passwords and make any moves. The computer makes the same moves in both, until the referee announces different things or one duel ends. That covers its lists of suspects, the champion's hunches and its random numbers.

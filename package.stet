@@ -8,7 +8,7 @@ limits src/main.stet
   only src/duel, src/game, src/ending may use src/duel.Duel.secret
   // A ladder gets the passwords of a duel that's over, to retire them.
   only src/ladder may use src/duel.Duel.revealed_passwords
-  // A reminder depends on the computer's password, so it's only for a guess that was typed.
+  // A reminder is only for the player, and the computer doesn't hear of it.
   only src/session may use src/duel.Duel.reminder
   only src/game, src/bout may use src/game.Game.view
   only src/session may use src/ending.ending

@@ -77,6 +77,12 @@ pub type Duel {
   }
   // A right guess ends the duel.
   claim @stage == :unmasked or every event in @events { event is not :guessed(_, _, :right) }
+  // What the player was told of a guess stays true until the computer repairs its password.
+  claim every guess: Word, told: Warmth {
+    if is_standing_answer(@events, guess, told) {
+      told.is_true_of(guess, @secret(:computer).password)
+    }
+  }
   // Nothing but a repair changes a password, a history or a budget.
   claim every method except [repair] { @has_secrets_of(old self) }
 
@@ -265,22 +271,34 @@ pub fn Duel.guess(edit self, word: Word) {
   pass_turn(edit @turn, edit @round, edit @active, edit @waiting)
 }
 
-// The answer to remind the player of, if they've already had it for this word. An answer that the
-// computer's repair has made false is no reminder: that word is worth a guess, and may even win.
+// The answer that the player has had for this word since the computer's last repair, if any.
 pub fn Duel.reminder(self, word: Word) -> Warmth? {
-  // A reminder repeats an answer to the player's own guess, which is true of the password now.
-  spec password = @secret(:computer).password
-  claim every told: Warmth {
-    (result == told)
-      == (@events.has(:guessed(:human, word, told)) and told.is_true_of(word, password))
-  }
+  claim every told: Warmth { (result == told) == is_standing_answer(@events, word, told) }
 
-  // It never stands in the way of a winning guess.
+  // It's true of the password now, so it never stands in the way of a winning guess.
+  spec password = @secret(:computer).password
+  claim if result is some(told) { told.is_true_of(word, password) }
   claim if word == password and @winner() is none { result is none }
 
   proof only_the_same_word_is_free(word, password)
-  warmth = warmth_at(word.distance_to(@secret(:computer).password))
-  if @events.has(:guessed(:human, word, warmth)) { warmth } else { none }
+  for event in reverse @events {
+    if event is :repaired(:computer, _) { break }
+    if event is :guessed(:human, guess, warmth) and guess == word { return warmth }
+  }
+
+  none
+}
+
+// Whether the player has had this answer to a guess, and the computer hasn't repaired since.
+spec fn is_standing_answer(events: [Event], guess: Word, told: Warmth) -> Bool {
+  any at in 0..events.size {
+    events[at] == :guessed(:human, guess, told)
+      and every later in at..events.size { events[later] is not :repaired(:computer, _) }
+  }
+}
+
+pub fn Duel.has_player_guessed(self, word: Word) -> Bool {
+  @events.any(event => event is :guessed(:human, guess, _) and guess == word)
 }
 
 // A reminder tells the player nothing new. Whether there is one, and what it says, are the same in

@@ -75,13 +75,13 @@ test "a reminder is of the player's own guess, and not of the computer's" {
   expect duel.reminder(spelled("bal7")) == :hot and duel.reminder(spelled("7777")) is none
 }
 
-test "after the computer's repair, only an answer that's still true is a reminder" {
+test "after the computer's repair, no earlier guess is a reminder until it's made again" {
   (guess, reminder) = each(
-    ("ball7", none),  // It was hot, and is now right.
-    ("balll", some(Warmth.hot)),
-    ("aall", none),   // It was hot, and is now warm.
-    ("7al77", none),  // It was cold, and is now warm.
-    ("aaaaaa", some(Warmth.cold)),
+    ("balll", Warmth.hot),    // It was hot before, too.
+    ("aall", Warmth.warm),    // It was hot.
+    ("7al77", Warmth.warm),   // It was cold.
+    ("aaaaaa", Warmth.cold),  // It was cold before, too.
+    ("ball7", Warmth.right),  // It was hot.
   )
   var duel = duel_of("abb7", "ball")
   duel.guess(spelled(guess))
@@ -89,6 +89,8 @@ test "after the computer's repair, only an answer that's still true is a reminde
   duel.impose(typed("contain 7"))
   duel.repair(spelled("ball7"))
   duel.impose(typed("contain a"))
+  expect duel.reminder(spelled(guess)) is none and duel.has_player_guessed(spelled(guess))
+  duel.guess(spelled(guess))
   expect duel.reminder(spelled(guess)) == reminder
 }
 

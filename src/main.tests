@@ -605,6 +605,15 @@ test "a guess whose answer a repair hasn't changed takes a turn too" with scenar
   )
 }
 
-test "help says that a repeated guess is a reminder" with scenarios {
-  expect_duel(["help"], ["guess WORD", "already guessed it in this duel", "and move again."])
+test "help says when a repeated guess is a reminder" with scenarios {
+  expect_duel(
+    ["help"],
+    [
+      "guess WORD",
+      "already guessed it in this duel",
+      "hasn't repaired its password since",
+      "and move again.",
+      "takes your turn and can win",
+    ],
+  )
 }

@@ -39,8 +39,11 @@ pub const help = """
     a rule       such as "contain a" or "not end digit". Your password must obey
                  it, and from then on it binds you both.
     guess WORD   If it's right, you win. If not, you hear how near it came.
-                 If you've already guessed it in this duel, and the answer is
-                 still true, you're reminded of it and move again.
+                 If you've already guessed it in this duel, and the computer
+                 hasn't repaired its password since, you're reminded of the
+                 answer and move again. Once it has, the word is an ordinary
+                 guess, which takes your turn and can win. Your own repairs
+                 don't matter.
 
   When a rule breaks your password, type a new one that obeys every rule. Each
   key that you insert, delete or replace costs an edit. If no repair fits what's
@@ -168,7 +171,8 @@ pub fn prompt(view: View) -> Text {
   "Repair {view.password}: type a new password. It can be done in {edits(cost)}. (hint)"
 }
 
-pub fn announcement(event: Event, club: Clubhouse) -> Text {
+// A retry is the player's guess of a word that they last guessed before the computer's last repair.
+pub fn announcement(event: Event, club: Clubhouse, is_retry: Bool = false) -> Text {
   match event {
     :ruled(author, rule, broke_password) => {
       decrees = if author == :human { "You decree" } else { "The computer decrees" }
@@ -182,10 +186,13 @@ pub fn announcement(event: Event, club: Clubhouse) -> Text {
     :repaired(:computer, cost) => "The computer whispers a new password, and pays {edits(cost)}."
     :guessed(guesser, guess, warmth) => {
       guesses = if guesser == :human { "You guess" } else { "The computer guesses" }
-      "{guesses} {guess}.\n{answer_line(warmth, club)}"
+      note = if is_retry { "{retry_note}\n" } else { "" }
+      "{guesses} {guess}.\n{note}{answer_line(warmth, club)}"
     }
   }
 }
+
+const retry_note = "You've tried it before, but the computer has repaired its password since."
 
 pub fn reminder(guess: Word, warmth: Warmth, club: Clubhouse) -> Text {
   "You've already guessed {guess}, so it's still your move.\n{answer_line(warmth, club)}"

@@ -196,6 +196,7 @@ fn Session.play_human(edit self, move: Move) {
     return
   }
 
+  is_retry = move is :guess(word) and @bout.game.duel.has_player_guessed(word)
   event = @bout.play_human(move) catch failure {
     view = @bout.human_view()
     Console.print(match failure {
@@ -208,7 +209,7 @@ fn Session.play_human(edit self, move: Move) {
     return
   }
 
-  Console.print("\n" + narration.announcement(event, @club))
+  Console.print("\n" + narration.announcement(event, @club, is_retry))
   if @bout.game.duel.turn == :computer { @play_computer() }
   if @bout.game.duel.winner() is none { @invite_move() }
 }
