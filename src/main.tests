@@ -617,3 +617,43 @@ test "help says when a repeated guess is a reminder" with scenarios {
     ],
   )
 }
+
+test "a rule that's typed as it was printed plays as its shorthand does" with scenarios {
+  scenarios.run(main, autostart: false, () => {
+    (pasted, shorthand) = each(
+      (`"Your password must contain the letter g."`, "contain g"),
+      ("not repeat a key (no key twice, anywhere in the word)", "not repeat"),
+      (`"Your password must not repeat a key." (no key twice, anywhere in the word)`, "not repeat"),
+    )
+    output = output_of(["glub7", pasted])
+    expect output.contains("You decree") and output == output_of(["glub7", shorthand])
+  })
+}
+
+// Against the rookie at seed 75, these leave round 7 to play.
+const six_rules = "xego9\nnot repeat\nlength 5\nend digit\norder x o\nnot prime\nstart consonant"
+
+test "a rule can be typed with its legend" with scenarios {
+  scenarios.run(main, autostart: false, () => {
+    options = "--seed 75 --rival rookie"
+    pasted = "score exactly 12 at Scrabble (add up a=1 e=1 o=1 g=2 r=1 v=4 x=8)"
+    run = run_command(options, input: "{six_rules}\n{pasted}")
+    expect run.stdout.contains("You decree:\n  \"Your password must score exactly 12")
+    expect run == run_command(options, input: "{six_rules}\nscrabble 12")
+  })
+}
+
+// Expects a line to be refused in just these words, and to cost nothing.
+fn expect_refused(line: Str, advice: Str) {
+  expect output_of(["glub7", line])
+    == output_of(["glub7"]).replace(move_prompt, "{move_prompt}{advice}\n")
+}
+
+test "a rule with its ban's footnote is refused" with scenarios {
+  scenarios.run(main, autostart: false, () => {
+    expect_refused(
+      "repeat a key (no key twice, anywhere in the word)",
+      `Type "repeat": use a key more than once.`,
+    )
+  })
+}
