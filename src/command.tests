@@ -1,5 +1,10 @@
-import ./helpers { small_keypad, spelled, typed }
+import random { Rng }
+import ./clubhouse { Clubhouse }
+import ./helpers { any_of, small_keypad, spelled, typed }
 import ./keypad { Misspelling }
+import ./narration { announcement, explained }
+import ./rule { Demand, Rule, all_demands }
+import ./wording { footnote, form_of, sentence, shorthand }
 
 fn on_turn(line: Str) -> Command { parse_command(line, small_keypad, must_repair: false) }
 fn when_broken(line: Str) -> Command { parse_command(line, small_keypad, must_repair: true) }
@@ -28,4 +33,79 @@ test "at the offer of a house rule, only keep, rules, help and quit are understo
   expect parse_keep_command("keep none") == :keep_none
   other = each("keep", "1", "none", "keep -1", "keep 1 2", "keep 99999999999999999999", "hint")
   expect parse_keep_command(other) is none
+}
+
+// The rule that a line is taken for, or none if it's refused.
+fn rule_in(line: Str, club: Clubhouse) -> Rule? {
+  command = parse_command(line.lower_ascii(), club.keypad(), false) catch _ { return none }
+  if command is :play(:impose(rule)) { rule } else { none }
+}
+
+// A rule and its ban for each form, with drawn operands. Keys may touch either way round.
+fn rules_of_each_form(club: Clubhouse, edit rng: Rng) -> List<Rule> {
+  var rules = List<Rule>()
+  for _, demands in all_demands(club.keypad()).group_by(demand => form_of(demand)) {
+    var demand = any_of(demands, edit rng)
+    if demand is :touch(a, b) and rng.chance(0.5) { demand = Demand.touch(b, a) }
+    for is_ban in [false, true] { rules.push(Rule { demand, is_ban }) }
+  }
+
+  rules
+}
+
+// The lines of a decree that give its rule: the sentence in quotation marks, and any footnote.
+fn decreed(rule: Rule, club: Clubhouse) -> List<Text> {
+  announcement(:ruled(:computer, rule, true), club)
+    .lines()
+    .filter(line => line.starts_with("  "))
+    .map(line => "{line}")
+}
+
+test "any rule can be typed back as it's printed, and means the same" (club: Clubhouse, seed: u32) {
+  var rng = random.new(seed)
+  for rule in rules_of_each_form(club, edit rng) {
+    decree = decreed(rule, club)
+    printed: List<Text> = [
+      decree[0],
+      decree.join(""),
+      decree.join("").replace(`"`, ""),
+      explained(rule, club.keypad()),
+      shorthand(rule),
+      "\"{shorthand(rule)}\"",  // As help and the advice on a mistyped rule have it.
+    ]
+    for line in printed { expect (line, rule_in(line, club)) == (line, rule) }
+  }
+}
+
+test "only a rule's own footnote, and only a pair of quotation marks, is taken" (
+  club: Clubhouse,
+  seed: u32,
+) {
+  var rng = random.new(seed)
+  rules = rules_of_each_form(club, edit rng)
+  elsewhere = any_of(Clubhouse.all, edit rng).keypad()
+  for rule in rules {
+    own = footnote(rule, club.keypad())
+    others = [
+      footnote(Rule { ..rule, is_ban: not rule.is_ban }, club.keypad()),
+      footnote(any_of(rules, edit rng), club.keypad()),
+      footnote(rule, elsewhere),
+    ].filter(note => note != own)
+    stray = any_of(others.map(note => "({note else ""})") + ["(really)"], edit rng)
+    bare = sentence(rule)
+    whole = explained(rule, club.keypad())
+    damaged: List<Text> = [
+      "\"{whole}",
+      "{bare}\"",
+      "\"\"{bare}\"\"",
+      "{whole} x",
+      "{whole})",
+      whole[..whole.size - 1] + "(",
+    ]
+    lines: List<Text> = [
+      "{any_of([bare, whole, decreed(rule, club)[0]], edit rng)} {stray}",
+      any_of(damaged, edit rng),
+    ]
+    for line in lines { expect (line, rule_in(line, club)) == (line, none) }
+  }
 }
