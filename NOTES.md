@@ -17,6 +17,7 @@ None.
 11. The same seed, options and typed lines give the same ladder.
 12. A reminder costs nothing and changes nothing: the rest of the duel, hints and all, goes just as if I hadn't typed that line.
 13. A reminder tells me nothing new. Whether I get one, and what it says, follow from what the doorkeeper has already announced.
+14. Any rule that the game prints can be typed back as printed, with its quotation marks or its footnote, and means the same rule.
 
 ## Other rules that a player would notice
 - A password is 4 to 6 keys from the clubhouse's keypad of ten.
@@ -37,7 +38,8 @@ None.
 - The computer starts with a password that can be said aloud, and always makes one of the cheapest repairs. Its suspects allow for neither, and `help` says so.
 - A ban's footnote says what a password has to do to obey the ban, in the decree, on the board and in a refused repair. An "add up" legend is the same for a rule and its ban.
 - The letter y is a consonant. A word with no digits has a digit sum of 0, and Roman numerals are simply added, in any order.
-- A rule can also be typed as the sentence that the game prints for it. Case and blank lines are ignored, a refused line costs nothing, and a line's length has no limit.
+- A footnote can only follow its own rule's sentence, after any closing quotation mark. Any other text in brackets is refused. A shorthand such as `not end digit` may be in quotation marks too, since `help` prints it so.
+- Case and blank lines are ignored, a refused line costs nothing, and a line's length has no limit.
 - The ending's columns line up at every budget.
 - Quitting or ending the input mid-duel shows both histories. The exit code is 0 whoever wins.
 

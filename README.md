@@ -33,6 +33,8 @@ It ends with both words' histories:
 | `suspects` | see the words that the computer's password could still be |
 | `help`, `quit` | read how to play, or leave |
 
+A rule can also be typed as the game prints it, with or without the decree's quotation marks, and with or without its own footnote in brackets on the same line.
+
 If you've already guessed a word in this duel, and the computer hasn't repaired its password since, the doorkeeper reminds you of its answer and you move again. Your own repairs don't matter. Once the computer has repaired, the word is an ordinary guess, whatever its answer: it takes your turn and can win, and you're told that you've tried it before.
 
 The suspects come from the doorkeeper's announcements alone. You may do better: the computer starts with a word that can be said aloud, and always makes one of the cheapest repairs.
@@ -106,6 +108,7 @@ The program would crash rather than go on if a move came at the wrong stage of a
 
 - What each rule means, against a model at every clubhouse, and the kind and values of all 36 keys.
 - How each kind of rule is read and worded, and the round in which it opens.
+- That a rule can be typed back as it's printed, and with no other text in brackets.
 - That a password does what a footnote says exactly when it obeys that rule or ban.
 - That the computer starts with a word that can be said aloud if one is allowed, that it picks rules that hurt, and that a duel ends.
 - How hard each rival is, and that the same seed, options and lines give the same ladder.

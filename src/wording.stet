@@ -137,11 +137,26 @@ fn counted(count: Int, kind: Kind) -> Text { count.with_noun(kind.name, "{kind.n
 
 pub type NotARule = unknown | bad_operands(Form)
 
-// Reads a rule's shorthand or its sentence, from words in lower case.
+// Reads a rule's shorthand or its sentence, from words in lower case. Either may be in quotation
+// marks, and a sentence may be followed by its own footnote, in brackets.
 pub fn parse_rule(words: [Str], keypad: Keypad) -> Rule {
-  phrase = without_preamble(words)
-  if find_by_sentence(phrase.join(" ").trim_suffix("."), keypad) is some(rule) { return rule }
+  line = words.join(" ")
+  if read_sentence(line, keypad) is some(rule) { return rule }
+  quoted = inside_quotes(line) else return parse_shorthand(words, keypad)
+  parse_shorthand(quoted.words().list(), keypad) catch _ { fail NotARule.unknown }
+}
 
+fn read_sentence(line: Str, keypad: Keypad) -> Rule? {
+  (statement, note) = line.cut('(')
+  words = (inside_quotes(statement.trim_end()) else statement).words().list()
+  rule = try find_by_sentence(without_preamble(words).join(" ").trim_suffix("."), keypad)
+  if note is none or note == "{try footnote(rule, keypad)})" { rule } else { none }
+}
+
+fn inside_quotes(text: Str) -> Str? { (try text.strip_prefix(`"`)).strip_suffix(`"`) }
+
+fn parse_shorthand(words: [Str], keypad: Keypad) -> Rule {
+  phrase = without_preamble(words)
   is_ban = phrase is ["not", ..]
   rest = if is_ban { phrase[1..] } else { phrase }
   [name, ..] = rest else fail NotARule.unknown
