@@ -657,3 +657,25 @@ test "a rule with its ban's footnote is refused" with scenarios {
     )
   })
 }
+
+test "the advice on a mistyped ban keeps its not" with scenarios {
+  scenarios.run(main, autostart: false, () => {
+    keys = "  vowels [a][o][u]   consonants [b][g][l][z]   digits [4][7][8]"
+    expect_refused(
+      "not repeat twice",
+      """
+        Type "not repeat" to ban this rule:
+          repeat         use a key more than once
+        """,
+    )
+    expect_refused(
+      "not contain x",
+      """
+        Type "not contain KEY" to ban this rule:
+          contain KEY    contain that key
+        {keys}
+        """,
+    )
+    expect_refused("contain x", "Type \"contain KEY\": contain that key.\n{keys}")
+  })
+}
