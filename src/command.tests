@@ -3,8 +3,9 @@ import ./clubhouse { Clubhouse }
 import ./helpers { any_of, small_keypad, spelled, typed }
 import ./keypad { Misspelling }
 import ./narration { announcement, explained }
+import ./refusals { not_a_rule }
 import ./rule { Demand, Rule, all_demands }
-import ./wording { footnote, form_of, sentence, shorthand }
+import ./wording { NotARule, footnote, form_of, sentence, shorthand }
 
 fn on_turn(line: Str) -> Command { parse_command(line, small_keypad, must_repair: false) }
 fn when_broken(line: Str) -> Command { parse_command(line, small_keypad, must_repair: true) }
@@ -107,5 +108,34 @@ test "only a rule's own footnote, and only a pair of quotation marks, is taken" 
       any_of(damaged, edit rng),
     ]
     for line in lines { expect (line, rule_in(line, club)) == (line, none) }
+  }
+}
+
+fn advice_on(line: Str, club: Clubhouse) -> Text? {
+  _ = parse_command(line, club.keypad(), false) catch NotARule(mistake) {
+    return not_a_rule(mistake, club.keypad())
+  }
+
+  none
+}
+
+test "following the advice on a mistyped rule makes the rule that was meant" (
+  club: Clubhouse,
+  seed: u32,
+) {
+  var rng = random.new(seed)
+  for rule in rules_of_each_form(club, edit rng) {
+    form = form_of(rule.demand)
+    preamble = any_of(["", "must ", "rule ", "your password must "], edit rng)
+    slip = any_of(["twice", "q q q", "(really)"], edit rng)
+    advice = advice_on("{preamble}{shorthand(rule)} {slip}", club) else panic("it's mistyped")
+
+    // The player types what's in quotation marks, with their own operands in place of the capitals.
+    template = advice.split('"').get(1) else panic("the advice says what to type")
+    operands = shorthand(rule).cut_text(form.name).1 else panic("a shorthand names its form")
+    retyped = template.trim_suffix(form.operands) + operands
+    expect (advice, rule_in(retyped, club)) == (advice, rule)
+    expect advice.contains(form.summary) and advice.lines().all(line => line.size <= 80)
+    expect advice.contains("vowels [") == form.operands.contains("KEY")
   }
 }
