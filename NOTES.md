@@ -39,6 +39,7 @@ None.
 - A ban's footnote says what a password has to do to obey the ban, in the decree, on the board and in a refused repair. An "add up" legend is the same for a rule and its ban.
 - The letter y is a consonant. A word with no digits has a digit sum of 0, and Roman numerals are simply added, in any order.
 - A footnote can only follow its own rule's sentence, after any closing quotation mark. Any other text in brackets is refused. A shorthand such as `not end digit` may be in quotation marks too, since `help` prints it so.
+- The advice on a mistyped ban keeps its "not", and shows the menu's row for that kind of rule.
 - Case and blank lines are ignored, a refused line costs nothing, and a line's length has no limit.
 - The ending's columns line up at every budget.
 - Quitting or ending the input mid-duel shows both histories. The exit code is 0 whoever wins.

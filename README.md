@@ -108,7 +108,7 @@ The program would crash rather than go on if a move came at the wrong stage of a
 
 - What each rule means, against a model at every clubhouse, and the kind and values of all 36 keys.
 - How each kind of rule is read and worded, and the round in which it opens.
-- That a rule can be typed back as it's printed, and with no other text in brackets.
+- That a rule can be typed back as it's printed, and with no other text in brackets, and that the advice on a mistyped rule leads to the rule that was meant.
 - That a password does what a footnote says exactly when it obeys that rule or ban.
 - That the computer starts with a word that can be said aloud if one is allowed, that it picks rules that hurt, and that a duel ends.
 - How hard each rival is, and that the same seed, options and lines give the same ladder.

@@ -159,8 +159,10 @@ pub fn menu_news(round: Int) -> Text? {
 }
 
 fn list_forms(title: Str, forms: [Form]) -> Text {
-  title + forms.map(form => "\n  {form.syntax().pad_end(15)}{form.summary}").join("")
+  title + forms.map(form => "\n{menu_row(form)}").join("")
 }
+
+pub fn menu_row(form: Form) -> Text { "  {form.syntax().pad_end(15)}{form.summary}" }
 
 pub fn prompt(view: View) -> Text {
   if not view.must_repair {

@@ -2,7 +2,7 @@
 import ./duel { RuleRefusal }
 import ./keypad { Keypad, Misspelling, min_length }
 import ./ladder { KeepRefusal, min_allowed_words }
-import ./narration { edits, explained, keypad_line }
+import ./narration { edits, explained, keypad_line, menu_row }
 import ./rule { Rule }
 import ./rulebook { BrokenRule, Retired }
 import ./secret { TooCostly }
@@ -22,9 +22,13 @@ pub fn misspelling(mistake: Misspelling, keypad: Keypad) -> Text {
 pub fn not_a_rule(mistake: NotARule, keypad: Keypad) -> Text {
   match mistake {
     :unknown => "That's no rule the door knows. Type menu to list them, or guess WORD to guess."
-    :bad_operands(form) => {
+    :bad_operands(form, is_ban) => {
       keys = if form.operands.contains("KEY") { "\n{keypad_line(keypad)}" } else { "" }
-      "Type \"{form.syntax()}\": {form.summary}.{keys}"
+      if is_ban {
+        "Type \"not {form.syntax()}\" to ban this rule:\n{menu_row(form)}{keys}"
+      } else {
+        "Type \"{form.syntax()}\": {form.summary}.{keys}"
+      }
     }
   }
 }

@@ -135,7 +135,7 @@ fn negation(rule: Rule) -> Str {
 
 fn counted(count: Int, kind: Kind) -> Text { count.with_noun(kind.name, "{kind.name}s") }
 
-pub type NotARule = unknown | bad_operands(Form)
+pub type NotARule = unknown | bad_operands(form: Form, is_ban: Bool)
 
 // Reads a rule's shorthand or its sentence, from words in lower case. Either may be in quotation
 // marks, and a sentence may be followed by its own footnote, in brackets.
@@ -161,7 +161,7 @@ fn parse_shorthand(words: [Str], keypad: Keypad) -> Rule {
   rest = if is_ban { phrase[1..] } else { phrase }
   [name, ..] = rest else fail NotARule.unknown
   form = Form.from_name(name) else fail NotARule.unknown
-  demand = parse_demand(form, rest[1..], keypad) else fail NotARule.bad_operands(form)
+  demand = parse_demand(form, rest[1..], keypad) else fail NotARule.bad_operands(form, is_ban)
   Rule { demand, is_ban }
 }
 

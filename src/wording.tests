@@ -73,11 +73,14 @@ test "every form has a demand" {
 
 test "a mistake in the operands names the form" {
   expect parse(each("contain", "contain q", "contain zz", "contain é")) fails :bad_operands(
-    :contain
+    :contain, false,
   )
-  expect parse(each("least 0 vowels", "least 4 vowels", "least 2 cats")) fails :bad_operands(:least)
-  expect parse("sum 99999999999999999999") fails :bad_operands(:sum)
-  expect parse("stutter 2") fails :bad_operands(:stutter)
+  expect parse(each("least 0 vowels", "least 4 vowels", "least 2 cats")) fails :bad_operands(
+    :least, false,
+  )
+  expect parse("sum 99999999999999999999") fails :bad_operands(:sum, false)
+  expect parse("stutter 2") fails :bad_operands(:stutter, false)
+  expect parse("not stutter 2") fails :bad_operands(:stutter, true)
   expect parse(each("", "not", "must", "dance", "not not prime")) fails :unknown
 }
 
