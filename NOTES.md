@@ -18,6 +18,7 @@ None.
 12. A reminder costs nothing and changes nothing: the rest of the duel, hints and all, goes just as if I hadn't typed that line.
 13. A reminder tells me nothing new. Whether I get one, and what it says, follow from what the doorkeeper has already announced.
 14. Any rule that the game prints can be typed back as printed, with its quotation marks or its footnote, and means the same rule.
+15. The computer's passwords stay secret until the duel's ending. A word may still turn up as a suspect, a hint, a guess or my own password.
 
 ## Other rules that a player would notice
 - A password is 4 to 6 keys from the clubhouse's keypad of ten.

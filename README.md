@@ -96,7 +96,7 @@ These proofs stop at the referee, the computer, the handling of a reminder and t
 
 The compiler also enforces that:
 - The computer's modules can't ask the referee for a password.
-- The ending is the only screen that can ask the referee for the computer's password. That doesn't prove that it stays hidden until then: src/session.stet is handed each of the computer's repairs, and no proof or test stops it from printing one.
+- The ending is the only screen that can ask the referee for the computer's password.
 - Only the ladder can ask for a finished duel's passwords, and only src/session.stet for a reminder.
 - Only src/bout.stet can change the game in play or ask the computer for a move.
 
@@ -113,6 +113,7 @@ The program would crash rather than go on if a move came at the wrong stage of a
 - That the computer starts with a word that can be said aloud if one is allowed, that it picks rules that hurt, and that a duel ends.
 - How hard each rival is, and that the same seed, options and lines give the same ladder.
 - That the suspects are just the words that NOTES.md says.
+- That no screen shows one of the computer's passwords early. test/secrecy.py replays the scripts' duels and ladders, asks questions and draws refusals at every prompt, and looks for each password in all that comes before its ending. It may only be there as a suspect, a hint, a guess or your own password.
 - All that's printed, including the announcements' words, the hints and the ending's table. test/duels.py plays whole duels against the built program at every clubhouse, and test/referee.py, which shares no code with it, checks each announcement and reminder against both histories. A replay without the reminded guesses has to print the rest unchanged. test/ladders.py does the same for whole ladders, and keeps its own lives, house rules and allowed words.
 
 ## The code

@@ -679,3 +679,13 @@ test "the advice on a mistyped ban keeps its not" with scenarios {
     expect_refused("contain x", "Type \"contain KEY\": contain that key.\n{keys}")
   })
 }
+
+test "the computer's passwords are shown in the ending, and no sooner" with scenarios {
+  scenarios.run(main, autostart: false, () => {
+    output = output_of(["glub7", "contain g", each("quit", "")], each("", "--ladder"))
+    (duel, some(ending)) = output.cut_text("You slip away") else panic("the player has left")
+    for password in ["bulbo4", "bulgo4"] {
+      expect not duel.contains(password) and ending.contains(password)
+    }
+  })
+}

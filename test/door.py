@@ -39,7 +39,9 @@ class Door:
 
     def replay(self, lines):
         """Returns all that another run with the same options prints for these lines."""
-        return subprocess.run(self.process.args, input="\n".join(lines), capture_output=True, text=True).stdout
+        run = subprocess.run(self.process.args, input="\n".join(lines), capture_output=True, text=True)
+        assert run.stderr == "", run.stderr
+        return run.stdout
 
     def wait(self):
         """Returns the exit code."""

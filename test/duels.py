@@ -2,15 +2,18 @@
 """Plays whole duels against the built program through pipes, answering each prompt as it comes.
 
 It takes its moves from the hints, and now and then repeats a guess. Afterward it checks the ending's
-histories against what it typed, and has referee.py check every announcement against those histories.
-Pass a number to play more duels.
+histories against what it typed, and has referee.py check every announcement against those histories,
+and secrecy.py look for the computer's passwords before the ending. Pass a number to play more duels.
 """
+import os
 import random
 import re
 import sys
+from concurrent.futures import ThreadPoolExecutor
 
 from door import Door, is_prompted
 from referee import HUMAN, audit, distance, events_in
+from secrecy import check_secrecy
 
 
 def choose_move(door, rng):
@@ -41,9 +44,9 @@ def check_history(column, budget):
     return words
 
 
-def play(seed, budget):
+def play(seed, budget, *options):
     """Plays and checks one duel, and returns its keys."""
-    rng, door = random.Random(seed), Door("--seed", seed, *(["--edits", budget] if budget != 6 else []))
+    rng, door = random.Random(seed), Door("--seed", seed, *(["--edits", budget] if budget != 6 else []), *options)
     keys = re.findall(r"\[(.)\]", door.read())
     typed = ["".join(rng.choices(keys, k=rng.randint(4, 6)))]
     text = door.say(typed[0])
@@ -57,6 +60,7 @@ def play(seed, budget):
     print(text)
     check_ending(door.transcript, typed, budget)
     check_reminders_are_free(door)
+    check_secrecy(door)
     return "".join(keys)
 
 
@@ -90,5 +94,8 @@ def check_ending(text, typed, budget, house_rules=()):
 if __name__ == "__main__":
     # With the larger budget, duels last until the strangest rules are open.
     count = int(sys.argv[1]) if len(sys.argv) > 1 else 12
-    keypads = {play(seed, 6) for seed in range(count)} | {play(count + seed, 15) for seed in range(count)}
+    duels = [(seed, 6) for seed in range(count)] + [(count + seed, 15) for seed in range(count)]
+    duels += [(0, 15, "--rival", rival) for rival in ("rookie", "champion")]
+    with ThreadPoolExecutor(os.cpu_count()) as pool:
+        keypads = set(pool.map(lambda duel: play(*duel), duels))
     assert count < 12 or len(keypads) == 6, "a clubhouse wasn't visited"

@@ -11,6 +11,7 @@ import sys
 from door import Door, is_prompted
 from duels import check_ending, check_reminders_are_free, choose_move
 from referee import HUMAN, events_in, meaning
+from secrecy import check_secrecy
 
 RIVALS = ("rookie", "regular", "champion")
 
@@ -91,6 +92,7 @@ def climb(seed, budget):
 
     assert climber.wait() == 0 and climber.replay(climber.lines) == climber.transcript
     check_reminders_are_free(climber)
+    check_secrecy(climber)
     assert re.findall(r"^  \d\. the (\w+) +won by (.+), (.+)$", text, re.M) == rows, text
     print(seed, climber.house_rules, rows)
     return wins == 3
