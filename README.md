@@ -79,6 +79,8 @@ The referee is the code that judges moves for the doorkeeper. All of this holds 
 - A reminder changes nothing: not the duel, the computer's mind, or the random numbers of the computer or the hints.
 - The referee's history of a password has every version of it, in order.
 - The computer doesn't read your password. Take two duels with the same seed, budget, rival and earlier duels, in which you have any two passwords and make any moves. The computer makes the same moves in both, until the referee announces different things or one duel ends. That covers its lists of suspects, the champion's hunches and its random numbers.
+- Your view of a duel, which the board, the hints and the suspects are made from, doesn't give the computer's password away. Take two duels in which it has any two passwords, and you have the same one and make the same moves. Your view is the same in both, until the referee announces different things or one duel ends.
+- Once a duel has been set up, no ending is made until its play has stopped. That play only stops when someone wins or you leave is only tested.
 - Each password is always among its suspects.
 - The computer never tries a move that the referee would refuse, and always makes one of the cheapest repairs. When it has a turn and one suspect left, it wins.
 - Nobody starts with a password that breaks a house rule, or ever holds a retired one.
@@ -87,7 +89,7 @@ The referee is the code that judges moves for the doorkeeper. All of this holds 
 - A win moves you up one rival, and a loss costs one life. The ladder is over only when you beat the champion or lose your last life.
 - A rule is only kept if it was offered, and leaves at least 1,000 allowed words. Which rules are offered, and that an offer which leaves enough is accepted, are only tested.
 
-These proofs stop at the referee, the computer, the handling of a reminder and the ladder's records:
+These proofs stop at the referee, the computer, the handling of a reminder, the timing of the ending and the ladder's records:
 - They take "obeys" and "open" from the code, so what a rule means and when it opens are only tested.
 - Reading the options, reading a line as a move, and putting an announcement into words are only tested.
 - Lives, rivals and retired words are proved right for each duel that the ladder records. That it records every finished duel, once, is only tested.
@@ -96,7 +98,7 @@ These proofs stop at the referee, the computer, the handling of a reminder and t
 
 The compiler also enforces that:
 - The computer's modules can't ask the referee for a password.
-- The ending is the only screen that can ask the referee for the computer's password.
+- The ending is the only screen that can ask the referee for the computer's password. The code that prints is handed the announcement of a computer's move, and never the move or the computer's view.
 - Only the ladder can ask for a finished duel's passwords, and only src/session.stet for a reminder.
 - Only src/bout.stet can change the game in play or ask the computer for a move.
 
@@ -113,7 +115,7 @@ The program would crash rather than go on if a move came at the wrong stage of a
 - That the computer starts with a word that can be said aloud if one is allowed, that it picks rules that hurt, and that a duel ends.
 - How hard each rival is, and that the same seed, options and lines give the same ladder.
 - That the suspects are just the words that NOTES.md says.
-- That no screen shows one of the computer's passwords early. test/secrecy.py replays the scripts' duels and ladders, asks questions and draws refusals at every prompt, and looks for each password in all that comes before its ending. It may only be there as a suspect, a hint, a guess or your own password.
+- That no screen shows one of the computer's passwords early. The proofs and the compiler close today's ways to get one, but not a new one that's added to src/duel.stet or src/bout.stet, or code that works one out by playing on a copy of the duel. So test/secrecy.py replays the scripts' duels and ladders, asks questions and draws refusals at every prompt, and looks for each password in all that comes before its ending. It may only be there as a suspect, a hint, a guess or your own password.
 - All that's printed, including the announcements' words, the hints and the ending's table. test/duels.py plays whole duels against the built program at every clubhouse, and test/referee.py, which shares no code with it, checks each announcement and reminder against both histories. A replay without the reminded guesses has to print the rest unchanged. test/ladders.py does the same for whole ladders, and keeps its own lives, house rules and allowed words.
 
 ## The code

@@ -12,5 +12,7 @@ limits src/main.stet
   only src/session may use src/duel.Duel.reminder
   only src/game, src/bout may use src/game.Game.view
   only src/session may use src/ending.ending
+  // The seed would give anyone else the computer's first password.
+  only src/bout may use src/computer.choose_password, src/computer.invent_password
   // Moves are only chosen and played in a bout, which is proved to keep the computer blind.
   only src/bout may use src/computer.choose_move, src/game.Game.play

@@ -61,7 +61,7 @@ pub fn Bout.new(opening: Opening, rival: Rival, password: Word, budget: Size) ->
 }
 
 pub fn Bout.human_view(self) -> View {
-  claim result.password == @game.duel.secret(:human).password
+  claim result == @game.view(:human) and result.password == @game.duel.secret(:human).password
 
   @game.view(:human)
 }
@@ -81,7 +81,8 @@ pub fn Bout.play_human(edit self, move: Move) -> Event {
   event
 }
 
-pub fn Bout.play_computer(edit self) -> (Move, Event) {
+// Returns only the announcement, since a repair's move would give the new password away.
+pub fn Bout.play_computer(edit self) -> Event {
   require @game.duel.turn == :computer
 
   // The computer is only ever shown its own view.
@@ -90,11 +91,9 @@ pub fn Bout.play_computer(edit self) -> (Move, Event) {
   }
 
   // Its move and later random numbers come from that view, its mind and its random numbers alone.
-  claim identical((result.0, @rng), decide((old @game).view(:computer), old @mind, old @rng))
-  claim identical(@mind, (old @mind).after(result.1, @game.duel.book))
-
-  // The move that's reported is the one that's played.
-  claim (old @game).after(result.0) == (@game, result.1)
+  spec decision = decide((old @game).view(:computer), old @mind, old @rng)
+  claim (old @game).after(decision.0) == (@game, result) and identical(@rng, decision.1)
+  claim identical(@mind, (old @mind).after(result, @game.duel.book))
 
   // It only tries a move that the referee will accept.
   claim before Game.play(game, tried) { game.permits(tried) }
@@ -106,7 +105,7 @@ pub fn Bout.play_computer(edit self) -> (Move, Event) {
 
   // Its repair is the cheapest for the password that the referee holds.
   spec password = (old @game).duel.secret(:computer).password
-  claim if result.0 is :repair(word) {
+  claim if decision.0 is :repair(word) {
     every other in (old @game).duel.book.allowed {
       edit_distance(password, word) <= edit_distance(password, other)
     }
@@ -116,7 +115,7 @@ pub fn Bout.play_computer(edit self) -> (Move, Event) {
   @rng = rng
   event = @game.play(move) catch _ { panic("the computer only makes legal moves") }
   @mind = @mind.after(event, @game.duel.book)
-  (move, event)
+  event
 }
 
 // Returns the computer's move, and its random numbers as they are afterward.
@@ -148,9 +147,13 @@ pub fn computer_plays_blind(
     spec (game_a, game_b) = (a.game, b.game)
     if a.game.duel.turn == :computer {
       proof view_hides_rival_password(game_a, game_b, :computer)
-      (move_in_a, heard_in_a) = a.play_computer()
-      (move_in_b, heard_in_b) = b.play_computer()
+
+      // These are the moves that play_computer makes, by its claim.
+      (move_in_a, _) = decide(a.game.view(:computer), a.mind, a.rng)
+      (move_in_b, _) = decide(b.game.view(:computer), b.mind, b.rng)
       if move_in_a != move_in_b { return false }
+      heard_in_a = a.play_computer()
+      heard_in_b = b.play_computer()
       proof games_stay_alike(game_a, game_b, :computer, move_in_a, move_in_b)
       if heard_in_a != heard_in_b { break }
     } else {

@@ -28,7 +28,11 @@ test "the computer answers alike, whatever the player's password and refused mov
     }
 
     _ = bout.play_human(:guess(spelled("7777")))
-    bout.play_computer().0
+    match bout.play_computer() {
+      :ruled(_, rule, _) => Move.impose(rule)
+      :guessed(_, word, _) => Move.guess(word)
+      :repaired(_, _) => panic("a guess breaks no password")
+    }
   })
 
   expect answers[0] == answers[1]

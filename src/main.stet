@@ -1,6 +1,10 @@
 // Your Password Must Contain: a word duel against the computer.
 import cli
 import io
+import ./bout { Bout }
+import ./duel { Duel }
+import ./ending { ending }
+import ./game { Game }
 import ./rival { Rival }
 import ./session
 
@@ -14,6 +18,11 @@ data Options {
 } where not ladder or rival is none, "--ladder meets every rival, so it can't go with --rival"
 
 Options is cli.Cli { rival as "--rival" }
+
+// The referee is only asked for a password by the ending, a finished duel's list, or its owner's
+// view. The computer's view goes no further than its move.
+claim never uses Duel.secret except [ending, Duel.revealed_passwords, Game.view]
+claim never uses Game.view except [Bout.human_view, Bout.play_computer]
 
 fn main() -> u8 {
   options = cli.read<Options>("password-duel") catch e { return cli.report(e) }

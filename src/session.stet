@@ -40,6 +40,10 @@ pub fn run(seed: Int, budget: Size, rival: Rival) {
       and chosen == word
   }
 
+  // The ending shows the computer's passwords, so it comes after play and never before.
+  claim before ending(_, _, _) { is_play_over() }
+  claim before Session.play_duel(_) { not ending called }
+
   opening = Opening(seed)
   club = opening.club
   Console.print(narration.welcome(club, budget))
@@ -63,6 +67,12 @@ pub fn run_ladder(seed: Int, budget: Size) {
       and chosen == word
   }
 
+  // An ending comes after its bout's play, and any more play is in a new bout.
+  claim before ending(_, _, _) { is_play_over() }
+  claim before Session.play_duel(_) {
+    after ending(_, _, _) returned _ { Bout.new called }
+  }
+
   var ladder = Ladder(seed)
   club = ladder.club
   Console.print("{narration.introduction(club, budget)}\n\n{ladder_screens.introduction}")
@@ -82,6 +92,11 @@ pub fn run_ladder(seed: Int, budget: Size) {
 
   Console.print(ladder_screens.summary(ladder.outcomes))
   print_replay("ladder", seed, budget, " --ladder")
+}
+
+// Whether every bout so far has been played until it was won or left.
+spec fn is_play_over() -> Bool {
+  Bout.new called and after Bout.new(_, _, _, _) returned _ { Session.play_duel returned _ }
 }
 
 // Returns false if the player leaves without answering.
@@ -216,9 +231,9 @@ fn Session.play_human(edit self, move: Move) {
 
 fn Session.play_computer(edit self) {
   while @bout.game.duel.turn == :computer and @bout.game.duel.winner() is none {
-    (move, event) = @bout.play_computer()
+    event = @bout.play_computer()
     Console.print(
-      (if move is :repair(_) { "" } else { "\n" }) + narration.announcement(event, @club)
+      (if event is :repaired(_, _) { "" } else { "\n" }) + narration.announcement(event, @club)
     )
   }
 
