@@ -43,7 +43,7 @@ The suspects come from the doorkeeper's announcements alone. You may do better: 
 
 `--rival rookie`, `regular` or `champion` plays one duel against that rival. The regular is the default. Only their judgement differs:
 
-- The rookie tries any rule that might hurt, and only guesses when it's nearly sure.
+- The rookie tries any rule that might hurt. It's likelier to guess when few suspects are left, but doesn't wait to be sure: it may guess one of six words, and often misses.
 - The regular weighs what each rule would cost you against what it gives away.
 - The champion also works out from the announcements which suspects are likely. It supposes that you favor words that can be said aloud and seldom overpay for a repair, and it steers its own repairs toward your likely password, where your rules hurt least.
 

@@ -23,7 +23,8 @@ const cost_per_round_of_age = 0.13
 const cost_of_reusing_a_form = 0.4
 const whim = 0.25
 
-// This is so large that the rookie only guesses when it's nearly sure.
+// This is so large that the rookie's best rule usually outscores a guess, until few suspects are
+// left. It doesn't wait to be sure, and may guess one of six.
 const rookie_whim = 4.0
 
 const guesses_tried = 12

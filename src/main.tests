@@ -689,3 +689,12 @@ test "the computer's passwords are shown in the ending, and no sooner" with scen
     }
   })
 }
+
+test "the rookie may guess one of six words, and miss" with scenarios {
+  expect_duel(
+    [six_rules, "scrabble 12", "chant"],
+    ["be easy to chant", "The computer guesses xoga9.\n\"Warm. Two edits away,\""],
+    options: "--rival rookie",
+    seed: 75,
+  )
+}
