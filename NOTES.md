@@ -44,6 +44,7 @@ None.
 - Case and blank lines are ignored, a refused line costs nothing, and a line's length has no limit.
 - The ending's columns line up at every budget.
 - Quitting or ending the input mid-duel shows both histories. The exit code is 0 whoever wins.
+- Ctrl-C isn't quitting. At any prompt, it ends the program by its signal, and nothing more is printed.
 
 ### Rivals
 - A seed gives each rival the same clubhouse and first password.

@@ -37,6 +37,8 @@ A rule can also be typed as the game prints it, with or without the decree's quo
 
 If you've already guessed a word in this duel, and the computer hasn't repaired its password since, the doorkeeper reminds you of its answer and you move again. Your own repairs don't matter. Once the computer has repaired, the word is an ordinary guess, whatever its answer: it takes your turn and can win, and you're told that you've tried it before.
 
+Leaving a duel by `quit` or Ctrl-D shows the ending. Ctrl-C stops the game at once, with no histories, summary or replay line, so a game that began without `--seed` can't then be replayed.
+
 The suspects come from the doorkeeper's announcements alone. You may do better: the computer starts with a word that can be said aloud, and always makes one of the cheapest repairs.
 
 ## Rivals

@@ -1,5 +1,5 @@
 // These tests run the real main on a simulated machine.
-import server/scenarios { run_command }
+import server/scenarios { becomes_true, run_command, start_command }
 import ./ladder_screens
 import ./narration
 
@@ -697,4 +697,15 @@ test "the rookie may guess one of six words, and miss" with scenarios {
     options: "--rival rookie",
     seed: 75,
   )
+}
+
+test "Ctrl-C stops the game at once, with no ending" with scenarios {
+  scenarios.run(main, autostart: false, () => {
+    game = start_command("--seed 2 {each("", "--ladder")}")
+    game.type_text("glub7\n")
+    expect becomes_true(1s, () => game.stdout().ends_with(move_prompt))
+    game.signal(:int)
+    expect game.wait_for_exit(1s) == 130
+    expect game.stdout().ends_with(move_prompt) and game.stderr() == ""
+  })
 }
