@@ -709,3 +709,132 @@ test "Ctrl-C stops the game at once, with no ending" with scenarios {
     expect game.stdout().ends_with(move_prompt) and game.stderr() == ""
   })
 }
+
+test "each rival makes its own rules, and a repair that's owed is BROKEN at the end"
+    with scenarios {
+  (rival, first, second, fate) = each(
+    ("rookie", "contain the letter b", "not be exactly 5 keys long", "BROKEN"),
+    ("regular", "not repeat a key", "be exactly 6 keys long", "BROKEN"),
+    ("champion", "contain the letter l", "contain the letter b", "|     "),
+  )
+  ending = """
+    The toad shrugs.
+
+      YOU        COMPUTER
+      glub7      bulbo4
+      |          bulgo4 -1  1. you: contain the letter g
+      |          |          2. computer: {first}
+      |          |             you guessed zzzz: cold
+      {fate}     |          3. computer: {second}
+      glub7      bulgo4
+      6 left     5 left
+    """
+  expect_duel(["glub7", "contain g", "guess zzzz", "quit"], [ending], options: "--rival {rival}")
+}
+
+test "rules is answered before a ladder's first password and after it, but hint isn't"
+    with scenarios {
+  keys = "  vowels [a][o][u]   consonants [b][g][l][z]   digits [4][7][8]"
+  before = """
+    {narration.password_prompt}
+    There are no house rules.
+
+    No password is retired yet.
+
+    {narration.password_prompt}
+    The door has only these keys:
+    {keys}
+    """
+  after = """
+    === Round 1 ======================================================
+      You face the rookie, with 3 lives.
+    {keys}
+
+      You       glub7   6 edits left, hiding among 1,110,000 words
+      Computer  ???     6 edits left, hiding among 1,110,000 words
+
+    No password is retired yet.
+    """
+  expect_duel(
+    ["rules", "hint", "glub7", "rules"],
+    [before, "{move_prompt}\n{after}\n\n{move_prompt}"],
+    options: "--ladder",
+  )
+}
+
+test "a win waves you up the ladder, a loss lets you try again, and both retire their words"
+    with scenarios {
+  expect_duel(
+    [quick_win, "hint", "keep none", "zzzz", "guess glub7"],
+    [
+      "The computer hangs its screen in shame.",
+      "The toad waves you up the ladder.",
+      `That's no answer. Type "keep N" with a listed number, or "keep none".`,
+      "That costs you a life, but the toad lets you try again.",
+      "=== Duel 3",
+      "These passwords are retired:\n  abo7    bulbo4  glub7   zzzz\n\n",
+    ],
+    options: "--ladder --edits 0",
+  )
+}
+
+test "a duel that's lost to a guess costs a life, and the summary says how" with scenarios {
+  scenarios.run(main, autostart: false, () => {
+    input = [six_rules, "scrabble 12", "chant", "guess aaaa", "quit"].join("\n")
+    output = run_command("--seed 75 --ladder", input).stdout
+    expect_in_order(output, [
+      "The computer guesses xoga9.\n\"Warm.",
+      "The computer guesses xego9.\n\"That's the word!\"",
+      "=== Duel 2",
+      "You face the rookie, with 2 lives.",
+      "\n  1. the rookie    won by the computer, by a guess\n",
+    ])
+    expect summary_rows(output).size == 1
+  })
+}
+
+test "with one suspect left, the computer has nowhere to hide, and the hint is to guess"
+    with scenarios {
+  expect_duel(
+    ["bulbo4", "guess bulbo7", "guess bulbo8", "guess bulbo", "hint", "guess bulbo4"],
+    [
+      "=== Round 4",
+      "You       bulbo4  6 edits left, hiding among 8,607 words\n",
+      "Computer  ???     6 edits left, with nowhere to hide\n",
+      "{move_prompt}No rule of yours looks likely to hurt. Try a guess.\n",
+      "You win!",
+    ],
+  )
+}
+
+test "a shorthand in quotation marks is taken, but gets no advice if it's mistyped" with scenarios {
+  unknown = "That's no rule the door knows. Type menu to list them, or guess WORD to guess."
+  expect_duel(
+    ["glub7", `"not contain x"`, `"not end vowel"`],
+    ["{move_prompt}{unknown}\n\nYou decree:\n  \"Your password must not end with a vowel.\"\n"],
+  )
+}
+
+test "while a repair is owed, questions are answered, and the menu's news waits" with scenarios {
+  scenarios.run(main, autostart: false, () => {
+    output = output_of(["glub7", "contain g", "end digit", "menu", "suspects", "repair gluba7"])
+    prompt = "Repair glub7: type a new password. It can be done in 1 edit. (hint)\n"
+    [before, menu, suspects, after] =
+      output.split_text(prompt).list() else panic("the prompt comes three times")
+    expect not before.contains("order KEY KEY")
+    expect menu == "{narration.menu(3)}\n\n" and menu.count("\n  ") == 12
+    expect suspects.starts_with("The computer's password is one of 25,200 words, such as:\n")
+    expect after.starts_with("""
+
+      You whisper your new password, and pay 1 edit.
+
+      Stranger rules are now on the menu:
+        order KEY KEY  have the first key somewhere before the second
+        sandwich       have one key between two of another, like xyx
+        lonely         have a digit with no vowel beside it
+        chant          have no two vowels, consonants or digits in a row
+
+      {move_prompt}
+      """)
+  })
+}
