@@ -133,4 +133,4 @@ The program would crash rather than go on if a move came at the wrong stage of a
 | rival, shape, hunches, champion | the rivals, the words that they can say, and the champion's judgement |
 | bout | a game against the computer, and the proof that it plays blind |
 | ladder | the lives, and what each duel leaves for the next |
-| command, narration, ladder_screens, refusals, ending, session, main | the terminal |
+| command, narration, ladder_screens, mode, refusals, ending, session, main | the terminal |

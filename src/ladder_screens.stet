@@ -1,16 +1,26 @@
-// What the player reads before, between and after a ladder's duels.
+// What the player reads only in a ladder: before, during, between and after its duels.
 import ./bout { Opening }
+import ./clubhouse { Clubhouse }
+import ./house { House }
+import ./keypad { Keypad }
 import ./ladder { Ladder, Outcome, Rung, min_allowed_words, starting_lives }
 import ./narration {
-  heading, house_notice, keypad_line, password_prompt, rule_label, rule_line, rung_line,
+  grid, heading, keypad_line, password_prompt, position, round_heading, rule_label, rule_line,
+}
+import ./view { View }
+
+pub fn introduction(club: Clubhouse, budget: Int) -> Text {
+  """
+    {narration.introduction(club, budget)}
+
+    But one duel won't do. There are three rivals to beat, each sharper than the
+    last, and every loss costs a life. Type help for the ladder's rules.
+    """
 }
 
-pub const introduction = """
-  But one duel won't do. There are three rivals to beat, each sharper than the
-  last, and every loss costs a life. Type help for the ladder's rules.
-  """
-
 pub const help = """
+  {narration.help}
+
   The ladder: beat the rookie, the regular and then the champion. A loss costs one
   of your {starting_lives} lives, and you meet that rival again. Each duel starts at round 1,
   with new passwords and full budgets.
@@ -44,6 +54,38 @@ pub fn duel_opening(number: Int, rung: Rung, opening: Opening) -> Text {
   "{paragraphs.join("\n\n")}\n\n{keypad_line(keypad)}\n\n{password_prompt}"
 }
 
+fn rung_line(rung: Rung) -> Text {
+  "You face the {rung.rival.name}, with {rung.lives.with_noun("life", "lives")}."
+}
+
+pub fn board(view: View, rung: Rung) -> Text {
+  "{round_heading(view.round)}\n  {rung_line(rung)}\n{position(view)}"
+}
+
+// The answer to `rules` during a duel. The board already has the house's rules.
+pub fn rules(view: View, rung: Rung) -> Text {
+  "{board(view, rung)}\n\n{retired_notice(view.book.house)}"
+}
+
+pub fn house_notice(house: House, keypad: Keypad) -> Text {
+  var text = if house.rules.is_empty() {
+    "There are no house rules."
+  } else {
+    "By the house rules, your password must..."
+  }
+
+  for at, rule in house.rules {
+    text += "\n" + rule_line("  {rule_label(at + 1, house)}", rule, keypad)
+  }
+
+  "{text}\n\n{retired_notice(house)}"
+}
+
+fn retired_notice(house: House) -> Text {
+  if house.retired.is_empty() { return "No password is retired yet." }
+  "These passwords are retired:\n{grid(house.retired)}"
+}
+
 pub const keep_prompt = "Type \"keep N\" to make one a house rule, or \"keep none\". (rules, help)"
 
 pub fn offers(ladder: Ladder) -> Text {
@@ -66,4 +108,8 @@ pub fn summary(outcomes: [Outcome]) -> Text {
   }
 
   lines.join("\n")
+}
+
+pub fn replay(seed: Int, budget: Size) -> Text {
+  narration.replay("ladder", seed, budget, " --ladder")
 }

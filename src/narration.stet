@@ -4,7 +4,7 @@ import ./duel { Event, Side, Warmth }
 import ./house { House }
 import ./key { Kind, kind_of }
 import ./keypad { Keypad, min_length }
-import ./ladder { Rung }
+import ./rival { Rival }
 import ./rule { Rule }
 import ./view { View }
 import ./word { Word, max_length }
@@ -73,13 +73,13 @@ pub fn keypad_line(keypad: Keypad) -> Text {
 
 pub fn heading(title: Str) -> Text { "\n" + "=== {title} ".pad_end(66, '=') }
 
-pub fn rung_line(rung: Rung) -> Text { "You face the {rung.rival.name}, with {lives(rung.lives)}." }
+pub fn round_heading(round: Int) -> Text { heading("Round {round}") }
+
+pub fn board(view: View) -> Text { "{round_heading(view.round)}\n{position(view)}" }
 
 // The standing rules, each marked by whether the player's password obeys it, and then the score.
-// Only a ladder's duels have a rung.
-pub fn board(view: View, rung: Rung? = none) -> Text {
-  var lines: List<Text> = [heading("Round {view.round}"), keypad_line(view.book.keypad), ""]
-  if rung is some(standing) { lines.insert(1, "  {rung_line(standing)}") }
+pub fn position(view: View) -> Text {
+  var lines: List<Text> = [keypad_line(view.book.keypad), ""]
   for at, rule in view.book.rules {
     if at == 0 { lines.push("  Your password must...") }
     mark = if rule.allows(view.password) { "ok" } else { "NO" }
@@ -105,25 +105,6 @@ pub fn rule_line(label: Str, rule: Rule, keypad: Keypad) -> Text {
   }
 
   line
-}
-
-pub fn house_notice(house: House, keypad: Keypad) -> Text {
-  var text = if house.rules.is_empty() {
-    "There are no house rules."
-  } else {
-    "By the house rules, your password must..."
-  }
-
-  for at, rule in house.rules {
-    text += "\n" + rule_line("  {rule_label(at + 1, house)}", rule, keypad)
-  }
-
-  "{text}\n\n{retired_notice(house)}"
-}
-
-pub fn retired_notice(house: House) -> Text {
-  if house.retired.is_empty() { return "No password is retired yet." }
-  "These passwords are retired:\n{grid(house.retired)}"
 }
 
 pub fn grid(words: [Word]) -> Text {
@@ -215,6 +196,15 @@ fn possessive(side: Side) -> Str {
   if side == :human { "Your" } else { "The computer's" }
 }
 
-pub fn edits(count: Int) -> Text { count.with_noun("edit", "edits") }
+pub fn duel_replay(seed: Int, budget: Size, rival: Rival) -> Text {
+  replay("duel", seed, budget, if rival == :regular { "" } else { " --rival {rival.name}" })
+}
 
-fn lives(count: Int) -> Text { count.with_noun("life", "lives") }
+pub fn replay(what: Str, seed: Int, budget: Size, other_options: Str) -> Text {
+  """
+    To replay this {what}, or to set it for a friend, use:
+      --seed {seed} --edits {budget}{other_options}
+    """
+}
+
+pub fn edits(count: Int) -> Text { count.with_noun("edit", "edits") }

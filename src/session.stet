@@ -11,8 +11,9 @@ import ./duel { RuleRefusal }
 import ./ending { ending }
 import ./hints
 import ./keypad { Misspelling }
-import ./ladder { Ladder, Rung }
+import ./ladder { Ladder }
 import ./ladder_screens
+import ./mode { Mode }
 import ./narration
 import ./refusals
 import ./rival { Rival }
@@ -23,10 +24,10 @@ import ./word { Word }
 import ./wording { NotARule }
 
 // Hints depend on the player's password, so they have random numbers of their own.
-type Session { club: Clubhouse, rung: Rung?, bout: Bout, hint_rng: Rng }
+type Session { club: Clubhouse, mode: Mode, bout: Bout, hint_rng: Rng }
 
-fn Session.new(seed: Int, club: Clubhouse, rung: Rung?, take bout: Bout) -> Session {
-  Session { club, rung, bout, hint_rng: random.stream(seed, 1) }
+fn Session.new(seed: Int, club: Clubhouse, mode: Mode, take bout: Bout) -> Session {
+  Session { club, mode, bout, hint_rng: random.stream(seed, 1) }
 }
 
 pub fn run(seed: Int, budget: Size, rival: Rival) {
@@ -47,12 +48,12 @@ pub fn run(seed: Int, budget: Size, rival: Rival) {
   opening = Opening(seed)
   club = opening.club
   Console.print(narration.welcome(club, budget))
-  password = ask_for_password(opening, in_ladder: false) else return
+  password = ask_for_password(opening, :single) else return
 
-  var session = Session(seed, club, none, Bout(opening, rival, password, budget))
+  var session = Session(seed, club, :single, Bout(opening, rival, password, budget))
   session.play_duel()
   Console.print(ending(session.bout.game.duel, club))
-  print_replay("duel", seed, budget, if rival == :regular { "" } else { " --rival {rival.name}" })
+  print_paragraph(narration.duel_replay(seed, budget, rival))
 }
 
 pub fn run_ladder(seed: Int, budget: Size) {
@@ -75,13 +76,13 @@ pub fn run_ladder(seed: Int, budget: Size) {
 
   var ladder = Ladder(seed)
   club = ladder.club
-  Console.print("{narration.introduction(club, budget)}\n\n{ladder_screens.introduction}")
+  Console.print(ladder_screens.introduction(club, budget))
   while ladder.rung is some(rung) {
     opening = ladder.opening()
     Console.print(ladder_screens.duel_opening(ladder.outcomes.size + 1, rung, opening))
-    password = ask_for_password(opening, in_ladder: true) else break
+    password = ask_for_password(opening, :ladder(rung)) else break
 
-    var session = Session(seed, club, rung, Bout(opening, rung.rival, password, budget))
+    var session = Session(seed, club, :ladder(rung), Bout(opening, rung.rival, password, budget))
     session.play_duel()
     duel = session.bout.game.duel
     if duel.winner() is not none { ladder.record(duel) }
@@ -91,7 +92,7 @@ pub fn run_ladder(seed: Int, budget: Size) {
   }
 
   Console.print(ladder_screens.summary(ladder.outcomes))
-  print_replay("ladder", seed, budget, " --ladder")
+  print_paragraph(ladder_screens.replay(seed, budget))
 }
 
 // Whether every bout so far has been played until it was won or left.
@@ -101,7 +102,7 @@ spec fn is_play_over() -> Bool {
 
 // Returns false if the player leaves without answering.
 fn offer_house_rule(edit ladder: Ladder) -> Bool {
-  Console.print("\n{ladder_screens.offers(ladder)}")
+  print_paragraph(ladder_screens.offers(ladder))
   while next_line() is some(line) {
     command = parse_keep_command(line) else {
       Console.print(refusals.keep_comes_first)
@@ -119,10 +120,10 @@ fn offer_house_rule(edit ladder: Ladder) -> Bool {
       }
       :keep_none => return true
       :rules => {
-        Console.print(narration.house_notice(ladder.house, ladder.club.keypad()))
-        Console.print("\n{ladder_screens.offers(ladder)}")
+        notice = ladder_screens.house_notice(ladder.house, ladder.club.keypad())
+        print_answer(notice, ladder_screens.offers(ladder))
       }
-      :help => Console.print("{help(in_ladder: true)}\n\n{ladder_screens.keep_prompt}")
+      :help => print_answer(ladder_screens.help, ladder_screens.keep_prompt)
       :quit => break
     }
   }
@@ -130,14 +131,10 @@ fn offer_house_rule(edit ladder: Ladder) -> Bool {
   false
 }
 
-fn print_replay(what: Str, seed: Int, budget: Size, other_options: Str) {
-  Console.print("\nTo replay this {what}, or to set it for a friend, use:")
-  Console.print("  --seed {seed} --edits {budget}{other_options}")
-}
+fn print_paragraph(text: Str) { Console.print("\n{text}") }
 
-fn help(in_ladder: Bool) -> Text {
-  if in_ladder { "{narration.help}\n\n{ladder_screens.help}" } else { narration.help }
-}
+// Prints the answer to a line that cost nothing, and then repeats the prompt.
+fn print_answer(answer: Str, prompt: Str) { Console.print("{answer}\n\n{prompt}") }
 
 // Returns the next line that isn't blank, in lower case, or none if the input has ended.
 fn next_line() -> Text? {
@@ -147,15 +144,15 @@ fn next_line() -> Text? {
   }
 }
 
-fn ask_for_password(opening: Opening, in_ladder: Bool) -> Word? {
+fn ask_for_password(opening: Opening, mode: Mode) -> Word? {
   claim if succeeds and result is some(word) { opening.house.admits(word) }
 
   keypad = opening.club.keypad()
   house = opening.house
   while next_line() is some(line) and line != "quit" {
-    if line == "help" or (line == "rules" and in_ladder) {
-      answer = if line == "help" { help(in_ladder) } else { narration.house_notice(house, keypad) }
-      Console.print("{answer}\n\n{narration.password_prompt}")
+    if line == "help" or (line == "rules" and mode is :ladder(_)) {
+      answer = if line == "help" { mode.help() } else { ladder_screens.house_notice(house, keypad) }
+      print_answer(answer, narration.password_prompt)
       continue
     }
 
@@ -176,7 +173,7 @@ fn ask_for_password(opening: Opening, in_ladder: Bool) -> Word? {
 // Returns when someone has won, or the player has left.
 fn Session.play_duel(edit self) {
   keypad = @club.keypad()
-  Console.print(narration.board(@bout.human_view(), @rung))
+  Console.print(@mode.board(@bout.human_view()))
   @invite_move()
   while @bout.game.duel.winner() is none and next_line() is some(line) {
     command = parse_command(line, keypad, @bout.game.duel.stage == :repairing) catch failure {
@@ -206,8 +203,7 @@ fn Session.play_human(edit self, move: Move) {
   }
 
   if move is :guess(word) and @bout.game.duel.reminder(word) is some(warmth) {
-    Console.print(narration.reminder(word, warmth, @club))
-    Console.print("\n{narration.prompt(@bout.human_view())}")
+    print_answer(narration.reminder(word, warmth, @club), narration.prompt(@bout.human_view()))
     return
   }
 
@@ -237,28 +233,27 @@ fn Session.play_computer(edit self) {
     )
   }
 
-  if @bout.game.duel.winner() is none { Console.print(narration.board(@bout.human_view(), @rung)) }
+  if @bout.game.duel.winner() is none { Console.print(@mode.board(@bout.human_view())) }
 }
 
 fn Session.invite_move(self) {
   view = @bout.human_view()
   if not view.must_repair and narration.menu_news(view.round) is some(news) {
-    Console.print("\n{news}")
+    print_paragraph(news)
   }
 
-  Console.print("\n{narration.prompt(view)}")
+  print_paragraph(narration.prompt(view))
 }
 
 fn Session.answer(edit self, question: Question) {
   view = @bout.human_view()
-  Console.print(match question {
-    :help => help(in_ladder: @rung is not none)
+  answer = match question {
+    :help => @mode.help()
     :menu => narration.menu(view.round)
-    :rules if @rung is none => narration.board(view)
-    :rules => "{narration.board(view, @rung)}\n\n{narration.retired_notice(view.book.house)}"
+    :rules => @mode.rules(view)
     :hint => hints.hint(view, edit @hint_rng)
     :suspects => hints.lineup(view.suspects, edit @hint_rng)
-  })
+  }
 
-  Console.print("\n{narration.prompt(view)}")
+  print_answer(answer, narration.prompt(view))
 }
