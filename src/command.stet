@@ -1,14 +1,46 @@
-// The lines that a player can type.
+// Reads the lines that a player types, at each of the three kinds of prompt.
 import ./house { House }
 import ./keypad { Keypad }
+import ./mode { Mode }
 import ./rulebook { check_password }
 import ./view { Move }
 import ./word { Word }
 import ./wording { parse_rule }
 
+// A line as every prompt reads it: trimmed and in lower case. A blank line gives none.
+pub fn normalized(typed: [u8]) -> Text? {
+  line = typed.trim()
+  if line.is_empty() { none } else { line.lower_ascii().utf8_lossy() }
+}
+
+// An answer to the prompt for a starting password.
+pub type PasswordCommand = choose(Word) | rules | help | quit
+
+// A single duel has no house rules to show, so there `rules` is read as a password.
+pub fn parse_password_command(
+  line: Str,
+  keypad: Keypad,
+  house: House,
+  mode: Mode,
+) -> PasswordCommand {
+  claim if succeeds and result is :choose(word) { house.admits(word) and word.keys() == line.bytes }
+
+  match line {
+    "rules" if mode is :ladder(_) => :rules
+    "help" => :help
+    "quit" => :quit
+    else => {
+      word = keypad.spell(line)
+      check_password(word, house.rules, house.retired)
+      :choose(word)
+    }
+  }
+}
+
 // Asking one of these doesn't use up a turn.
 pub type Question = help | menu | rules | hint | suspects
 
+// An answer to the prompt for a move or a repair.
 pub type Command = play(Move) | ask(Question) | quit
 
 pub type RepairComesFirst {}
@@ -25,14 +57,6 @@ pub fn parse_command(line: Str, keypad: Keypad, must_repair: Bool) -> Command {
     (false, ["guess", ..]) => :guess(keypad.spell(words[1..].join(" ")))
     (false, _) => :impose(parse_rule(words, keypad))
   })
-}
-
-pub fn starting_password(line: Str, keypad: Keypad, house: House) -> Word {
-  claim if succeeds { house.admits(result) and result.keys() == line.bytes }
-
-  word = keypad.spell(line)
-  check_password(word, house.rules, house.retired)
-  word
 }
 
 // An answer to the doorkeeper's offer of a house rule.

@@ -2,6 +2,7 @@ import random { Rng }
 import ./clubhouse { Clubhouse }
 import ./helpers { any_of, small_keypad, spelled, typed }
 import ./keypad { Misspelling }
+import ./ladder { Rung }
 import ./narration { announcement, explained }
 import ./refusals { not_a_rule }
 import ./rule { Demand, Rule, all_demands }
@@ -9,6 +10,25 @@ import ./wording { NotARule, footnote, form_of, sentence, shorthand }
 
 fn on_turn(line: Str) -> Command { parse_command(line, small_keypad, must_repair: false) }
 fn when_broken(line: Str) -> Command { parse_command(line, small_keypad, must_repair: true) }
+
+test "case and the space around a line are ignored, and so is a blank line" {
+  expect normalized(" Guess BALL\r") == "guess ball"
+  expect normalized(each("", " \t")) is none
+}
+
+fn at_start(line: Str, mode: Mode) -> PasswordCommand {
+  parse_password_command(line, small_keypad, House {}, mode)
+}
+
+test "before a duel, a line is a password, help or quit, and in a ladder it may be rules" {
+  ladder = Mode.ladder(Rung { rival: :rookie, lives: 3 })
+  mode = each(Mode.single, ladder)
+  expect at_start("ball", mode) == :choose(spelled("ball"))
+  expect at_start("help", mode) == :help and at_start("quit", mode) == :quit
+  expect at_start(each("hint", "help me"), mode) fails Misspelling.unknown_key
+  expect at_start("rules", ladder) == :rules
+  expect at_start("rules", :single) fails Misspelling.unknown_key
+}
 
 test "on a turn, a line is a rule or a guess" {
   expect on_turn("  not   contain\t7 ") == :play(:impose(typed("not contain 7")))

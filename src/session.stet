@@ -5,7 +5,7 @@ import system
 import ./bout { Bout, Opening }
 import ./clubhouse { Clubhouse }
 import ./command {
-  Question, RepairComesFirst, parse_command, parse_keep_command, starting_password,
+  Question, RepairComesFirst, normalized, parse_command, parse_keep_command, parse_password_command,
 }
 import ./duel { RuleRefusal }
 import ./ending { ending }
@@ -136,11 +136,11 @@ fn print_paragraph(text: Str) { Console.print("\n{text}") }
 // Prints the answer to a line that cost nothing, and then repeats the prompt.
 fn print_answer(answer: Str, prompt: Str) { Console.print("{answer}\n\n{prompt}") }
 
-// Returns the next line that isn't blank, in lower case, or none if the input has ended.
+// Returns the next line that isn't blank, or none if the input has ended.
 fn next_line() -> Text? {
   loop {
-    line = try io.read_stdin_line(system.no_limit)
-    if not line.trim().is_empty() { return line.trim().lower_ascii().utf8_lossy() }
+    typed = try io.read_stdin_line(system.no_limit)
+    if normalized(typed) is some(line) { return line }
   }
 }
 
@@ -149,14 +149,8 @@ fn ask_for_password(opening: Opening, mode: Mode) -> Word? {
 
   keypad = opening.club.keypad()
   house = opening.house
-  while next_line() is some(line) and line != "quit" {
-    if line == "help" or (line == "rules" and mode is :ladder(_)) {
-      answer = if line == "help" { mode.help() } else { ladder_screens.house_notice(house, keypad) }
-      print_answer(answer, narration.password_prompt)
-      continue
-    }
-
-    return starting_password(line, keypad, house) catch failure {
+  while next_line() is some(line) {
+    command = parse_password_command(line, keypad, house, mode) catch failure {
       Console.print(match failure {
         Misspelling(mistake) => refusals.misspelling(mistake, keypad)
         BrokenRule(broken) => refusals.broken_rule(broken, house.rules, keypad)
@@ -164,6 +158,13 @@ fn ask_for_password(opening: Opening, mode: Mode) -> Word? {
       })
 
       continue
+    }
+
+    match command {
+      :choose(word) => return word
+      :rules => print_answer(ladder_screens.house_notice(house, keypad), narration.password_prompt)
+      :help => print_answer(mode.help(), narration.password_prompt)
+      :quit => break
     }
   }
 
