@@ -1,5 +1,7 @@
 // Tells the player why a line wasn't accepted, and what to try.
+import ./command { RepairComesFirst }
 import ./duel { RuleRefusal }
+import ./house { House }
 import ./keypad { Keypad, Misspelling, min_length }
 import ./ladder { KeepRefusal, min_allowed_words }
 import ./narration { edits, explained, keypad_line, menu_row }
@@ -10,9 +12,51 @@ import ./view { View }
 import ./word { max_length }
 import ./wording { NotARule }
 
-pub const repair_comes_first = "Repair your password first. Type the new one, as a single word."
+// A parameter can't hold one of several types of failure, so each of these three takes a function
+// that fails with it.
 
-pub fn misspelling(mistake: Misspelling, keypad: Keypad) -> Text {
+pub fn password_refusal(
+  refuse: fn() -> never fails Misspelling | BrokenRule | Retired,
+  keypad: Keypad,
+  house: House,
+) -> Text {
+  refuse() catch refusal {
+    match refusal {
+      Misspelling(mistake) => misspelling(mistake, keypad)
+      BrokenRule(broken) => broken_rule(broken, house.rules, keypad)
+      Retired(password) => retired(password)
+    }
+  }
+}
+
+pub fn line_refusal(
+  refuse: fn() -> never fails Misspelling | NotARule | RepairComesFirst,
+  keypad: Keypad,
+) -> Text {
+  refuse() catch refusal {
+    match refusal {
+      Misspelling(mistake) => misspelling(mistake, keypad)
+      NotARule(mistake) => not_a_rule(mistake, keypad)
+      RepairComesFirst(_) => "Repair your password first. Type the new one, as a single word."
+    }
+  }
+}
+
+pub fn move_refusal(
+  refuse: fn() -> never fails RuleRefusal | BrokenRule | Retired | TooCostly,
+  view: View,
+) -> Text {
+  refuse() catch refusal {
+    match refusal {
+      RuleRefusal(reason) => rule_refusal(reason, view)
+      BrokenRule(broken) => broken_rule(broken, view.book.rules, view.book.keypad)
+      Retired(password) => retired(password)
+      TooCostly(price) => too_costly(price, view)
+    }
+  }
+}
+
+fn misspelling(mistake: Misspelling, keypad: Keypad) -> Text {
   match mistake {
     :wrong_length => "A password has {min_length} to {max_length} keys."
     :unknown_key => "The door has only these keys:\n{keypad_line(keypad)}"
@@ -33,7 +77,7 @@ pub fn not_a_rule(mistake: NotARule, keypad: Keypad) -> Text {
   }
 }
 
-pub fn rule_refusal(refusal: RuleRefusal, view: View) -> Text {
+fn rule_refusal(refusal: RuleRefusal, view: View) -> Text {
   match refusal {
     :too_early => "That's too strange for round {view.round}. Type menu to see what's open."
     :disobeyed => "Hypocrite! Your own password, {view.password}, doesn't obey that."
@@ -46,11 +90,9 @@ pub fn broken_rule(broken: BrokenRule, rules: [Rule], keypad: Keypad) -> Text {
   "That breaks rule {broken.number}. Your password must...\n  {explained(rule, keypad)}"
 }
 
-pub fn retired(refusal: Retired) -> Text {
-  "{refusal.word} is retired, so nobody may hold it again."
-}
+fn retired(refusal: Retired) -> Text { "{refusal.word} is retired, so nobody may hold it again." }
 
-pub fn too_costly(price: TooCostly, view: View) -> Text {
+fn too_costly(price: TooCostly, view: View) -> Text {
   "That would take {edits(price.cost)}, and you have {view.edits_left} left."
 }
 

@@ -1,34 +1,22 @@
-// Runs a duel or a ladder on the terminal.
+// Runs a duel or a ladder on the terminal. src/command.stet says what each line means, and other
+// modules word all that's printed.
 import io
 import random { Rng }
 import system
 import ./bout { Bout, Opening }
 import ./clubhouse { Clubhouse }
-import ./command {
-  Question, RepairComesFirst, normalized, parse_command, parse_keep_command, parse_password_command,
-}
-import ./duel { RuleRefusal }
+import ./command { Question, normalized, parse_command, parse_keep_command, parse_password_command }
+import ./duel { Side }
 import ./ending { ending }
 import ./hints
-import ./keypad { Misspelling }
 import ./ladder { Ladder }
 import ./ladder_screens
 import ./mode { Mode }
 import ./narration
 import ./refusals
 import ./rival { Rival }
-import ./rulebook { BrokenRule, Retired }
-import ./secret { TooCostly }
 import ./view { Move }
 import ./word { Word }
-import ./wording { NotARule }
-
-// Hints depend on the player's password, so they have random numbers of their own.
-type Session { club: Clubhouse, mode: Mode, bout: Bout, hint_rng: Rng }
-
-fn Session.new(seed: Int, club: Clubhouse, mode: Mode, take bout: Bout) -> Session {
-  Session { club, mode, bout, hint_rng: random.stream(seed, 1) }
-}
 
 pub fn run(seed: Int, budget: Size, rival: Rival) {
   // There's one bout, and all that it gets from the player is the password that they chose.
@@ -100,6 +88,29 @@ spec fn is_play_over() -> Bool {
   Bout.new called and after Bout.new(_, _, _, _) returned _ { Session.play_duel returned _ }
 }
 
+// Returns none if the player leaves without choosing one.
+fn ask_for_password(opening: Opening, mode: Mode) -> Word? {
+  claim if succeeds and result is some(word) { opening.house.admits(word) }
+
+  keypad = opening.club.keypad()
+  house = opening.house
+  while next_line() is some(line) {
+    command = parse_password_command(line, keypad, house, mode) catch refusal {
+      Console.print(refusals.password_refusal(() => fail refusal, keypad, house))
+      continue
+    }
+
+    match command {
+      :choose(word) => return word
+      :rules => print_answer(ladder_screens.house_notice(house, keypad), narration.password_prompt)
+      :help => print_answer(mode.help(), narration.password_prompt)
+      :quit => break
+    }
+  }
+
+  none
+}
+
 // Returns false if the player leaves without answering.
 fn offer_house_rule(edit ladder: Ladder) -> Bool {
   print_paragraph(ladder_screens.offers(ladder))
@@ -131,110 +142,52 @@ fn offer_house_rule(edit ladder: Ladder) -> Bool {
   false
 }
 
-fn print_paragraph(text: Str) { Console.print("\n{text}") }
+// One duel in play. Hints depend on the player's password, so they have random numbers of their
+// own.
+type Session { club: Clubhouse, mode: Mode, bout: Bout, hint_rng: Rng }
 
-// Prints the answer to a line that cost nothing, and then repeats the prompt.
-fn print_answer(answer: Str, prompt: Str) { Console.print("{answer}\n\n{prompt}") }
+fn Session.new(seed: Int, club: Clubhouse, mode: Mode, take bout: Bout) -> Session {
+  Session { club, mode, bout, hint_rng: random.stream(seed, 1) }
+}
 
-// Returns the next line that isn't blank, or none if the input has ended.
-fn next_line() -> Text? {
-  loop {
-    typed = try io.read_stdin_line(system.no_limit)
-    if normalized(typed) is some(line) { return line }
+// Plays round after round, until someone has won or the player has left.
+fn Session.play_duel(edit self) {
+  while @is_turn_of(:human) {
+    Console.print(@mode.board(@bout.human_view()))
+
+    // A side's turn has two moves if it begins with a repair.
+    while @is_turn_of(:human) {
+      if not @ask_for_move() { return }
+    }
+
+    while @is_turn_of(:computer) { @play_computer() }
   }
 }
 
-fn ask_for_password(opening: Opening, mode: Mode) -> Word? {
-  claim if succeeds and result is some(word) { opening.house.admits(word) }
+// It's nobody's turn once the duel is won.
+fn Session.is_turn_of(self, side: Side) -> Bool {
+  @bout.game.duel.turn == side and @bout.game.duel.winner() is none
+}
 
-  keypad = opening.club.keypad()
-  house = opening.house
+// Returns true once the player has moved, or false if they leave instead.
+fn Session.ask_for_move(edit self) -> Bool {
+  @invite_move()
+  keypad = @club.keypad()
+  must_repair = @bout.game.duel.stage == :repairing
   while next_line() is some(line) {
-    command = parse_password_command(line, keypad, house, mode) catch failure {
-      Console.print(match failure {
-        Misspelling(mistake) => refusals.misspelling(mistake, keypad)
-        BrokenRule(broken) => refusals.broken_rule(broken, house.rules, keypad)
-        Retired(refusal) => refusals.retired(refusal)
-      })
-
+    command = parse_command(line, keypad, must_repair) catch refusal {
+      Console.print(refusals.line_refusal(() => fail refusal, keypad))
       continue
     }
 
     match command {
-      :choose(word) => return word
-      :rules => print_answer(ladder_screens.house_notice(house, keypad), narration.password_prompt)
-      :help => print_answer(mode.help(), narration.password_prompt)
+      :play(move) => if @play_human(move) { return true }
+      :ask(question) => @answer(question)
       :quit => break
     }
   }
 
-  none
-}
-
-// Returns when someone has won, or the player has left.
-fn Session.play_duel(edit self) {
-  keypad = @club.keypad()
-  Console.print(@mode.board(@bout.human_view()))
-  @invite_move()
-  while @bout.game.duel.winner() is none and next_line() is some(line) {
-    command = parse_command(line, keypad, @bout.game.duel.stage == :repairing) catch failure {
-      Console.print(match failure {
-        Misspelling(mistake) => refusals.misspelling(mistake, keypad)
-        NotARule(mistake) => refusals.not_a_rule(mistake, keypad)
-        RepairComesFirst(_) => refusals.repair_comes_first
-      })
-
-      continue
-    }
-
-    match command {
-      :play(move) => @play_human(move)
-      :ask(question) => @answer(question)
-      :quit => return
-    }
-  }
-}
-
-fn Session.play_human(edit self, move: Move) {
-  // A reminder changes nothing, not even the hints' random numbers. Any other move is tried.
-  claim if move is :guess(word) and (old @bout).game.duel.reminder(word) is not none {
-    identical(self, old self)
-  } else {
-    Bout.play_human(_, move) called
-  }
-
-  if move is :guess(word) and @bout.game.duel.reminder(word) is some(warmth) {
-    print_answer(narration.reminder(word, warmth, @club), narration.prompt(@bout.human_view()))
-    return
-  }
-
-  is_retry = move is :guess(word) and @bout.game.duel.has_player_guessed(word)
-  event = @bout.play_human(move) catch failure {
-    view = @bout.human_view()
-    Console.print(match failure {
-      RuleRefusal(refusal) => refusals.rule_refusal(refusal, view)
-      BrokenRule(broken) => refusals.broken_rule(broken, view.book.rules, view.book.keypad)
-      Retired(refusal) => refusals.retired(refusal)
-      TooCostly(price) => refusals.too_costly(price, view)
-    })
-
-    return
-  }
-
-  Console.print("\n" + narration.announcement(event, @club, is_retry))
-  if @bout.game.duel.turn == :computer { @play_computer() }
-  if @bout.game.duel.winner() is none { @invite_move() }
-}
-
-fn Session.play_computer(edit self) {
-  while @bout.game.duel.turn == :computer and @bout.game.duel.winner() is none {
-    event = @bout.play_computer()
-    Console.print(
-      (if event is :repaired(_, _) { "" } else { "\n" }) + narration.announcement(event, @club)
-    )
-  }
-
-  if @bout.game.duel.winner() is none { Console.print(@mode.board(@bout.human_view())) }
+  false
 }
 
 fn Session.invite_move(self) {
@@ -244,6 +197,37 @@ fn Session.invite_move(self) {
   }
 
   print_paragraph(narration.prompt(view))
+}
+
+// Returns whether the move was made.
+fn Session.play_human(edit self, move: Move) -> Bool {
+  // A reminder changes nothing, not even the hints' random numbers. Any other move is tried.
+  claim if move is :guess(word) and (old @bout).game.duel.reminder(word) is not none {
+    identical(self, old self) and not result
+  } else {
+    Bout.play_human(_, move) called
+  }
+
+  if move is :guess(word) and @bout.game.duel.reminder(word) is some(warmth) {
+    print_answer(narration.reminder(word, warmth, @club), narration.prompt(@bout.human_view()))
+    return false
+  }
+
+  is_retry = move is :guess(word) and @bout.game.duel.has_player_guessed(word)
+  event = @bout.play_human(move) catch refusal {
+    Console.print(refusals.move_refusal(() => fail refusal, @bout.human_view()))
+    return false
+  }
+
+  print_paragraph(narration.announcement(event, @club, is_retry))
+  true
+}
+
+// Its repair is printed right under the rule that forced it.
+fn Session.play_computer(edit self) {
+  event = @bout.play_computer()
+  announcement = narration.announcement(event, @club)
+  if event is :repaired(_, _) { Console.print(announcement) } else { print_paragraph(announcement) }
 }
 
 fn Session.answer(edit self, question: Question) {
@@ -258,3 +242,16 @@ fn Session.answer(edit self, question: Question) {
 
   print_answer(answer, narration.prompt(view))
 }
+
+// Returns the next line that isn't blank, or none if the input has ended.
+fn next_line() -> Text? {
+  loop {
+    typed = try io.read_stdin_line(system.no_limit)
+    if normalized(typed) is some(line) { return line }
+  }
+}
+
+fn print_paragraph(text: Str) { Console.print("\n{text}") }
+
+// Prints the answer to a line that cost nothing, and then repeats the prompt.
+fn print_answer(answer: Str, prompt: Str) { Console.print("{answer}\n\n{prompt}") }
