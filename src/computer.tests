@@ -113,7 +113,7 @@ test "it plays the same against two passwords until an announcement tells them a
   }
 }
 
-test "the rookie still fights: its rules break some suspect, though seldom all of them" {
+test "the rookie's rules break some suspect, though seldom all of them" {
   book = Rulebook(small_keypad)
   suspects = book.allowed.filter(word => not word.keys().has('l'))
   var rng = random.new(1)

@@ -1,6 +1,5 @@
 import random
-import ./game { Game }
-import ./helpers { any_of, small_keypad, spelled, typed, wild_move }
+import ./helpers { drawn_game, play_wild_move, small_keypad, spelled, typed }
 import ./house { House }
 
 // It's the computer's turn, and it has spent two edits to the player's three.
@@ -105,15 +104,12 @@ test "wherever a duel stops, each column has every password that its side had" (
   budget: Budget,
 ) {
   var rng = random.new(seed)
-  words = small_keypad.passwords()
-  var passwords = [any_of(words, edit rng), any_of(words, edit rng)]
-  var game = Game(Duel(small_keypad, passwords[0], passwords[1], budget))
+  var game = drawn_game(small_keypad, budget, edit rng)
+  var passwords = Side.all.map(side => game.view(side).password)
   var cells = passwords.map(word => List.filled(1, "{word}")), edits_left = [budget, budget]
-  while game.duel.winner() is none {
-    mover = Int(game.duel.turn)
-    move = wild_move(game.view(game.duel.turn), edit rng)
-    _ = game.play(move) catch _ { continue }
-    match move {
+  while play_wild_move(edit game, edit rng) is some(played) {
+    mover = Int(played.mover)
+    match played.move {
       :impose(rule) => if not rule.allows(passwords[1 - mover]) { cells[1 - mover].push("BROKEN") }
       :guess(word) => if word == passwords[1 - mover] { cells[1 - mover].push("GUESSED") }
       :repair(word) => {

@@ -1,13 +1,10 @@
 import random
-import ./helpers { any_of, small_keypad, wild_move }
+import ./helpers { drawn_game, play_wild_move, small_keypad }
 
 test "whatever is played, each password stays among its suspects" (seed: u32) {
   var rng = random.new(seed)
-  words = small_keypad.passwords()
-  var game = Game(Duel(small_keypad, any_of(words, edit rng), any_of(words, edit rng), 8))
-  while game.duel.winner() is none {
-    move = wild_move(game.view(game.duel.turn), edit rng)
-    _ = game.play(move) catch _ { continue }
+  var game = drawn_game(small_keypad, 8, edit rng)
+  while play_wild_move(edit game, edit rng) is not none {
     for side in Side.all {
       expect game.view(side.rival()).suspects.has(game.duel.secret(side).password)
     }
@@ -31,12 +28,11 @@ test "the suspects are just the words that the announcements leave" (seed: u32) 
   var rng = random.new(seed)
   keypad = Keypad("a7")
   words = keypad.passwords()
-  var game = Game(Duel(keypad, any_of(words, edit rng), any_of(words, edit rng), 8))
+  var game = drawn_game(keypad, 8, edit rng)
   var model = [words, words]
-  while game.duel.winner() is none {
-    event = game.play(wild_move(game.view(game.duel.turn), edit rng)) catch _ { continue }
+  while play_wild_move(edit game, edit rng) is some(played) {
     for at, side in Side.all {
-      model[at] = model_suspects(model[at], side, event, game.duel.book.allowed)
+      model[at] = model_suspects(model[at], side, played.event, game.duel.book.allowed)
       expect game.view(side).cover == model[at] and game.view(side.rival()).suspects == model[at]
     }
   }
@@ -46,17 +42,8 @@ test "a reminder is true of every suspect, so it rules none of them out" (seed: 
   var rng = random.new(seed)
   keypad = Keypad("a7")
   words = keypad.passwords()
-  var game = Game(Duel(keypad, any_of(words, edit rng), any_of(words, edit rng), 20))
-  while game.duel.winner() is none {
-    view = game.view(game.duel.turn)
-    is_guessing = game.duel.turn == :human and not view.must_repair and rng.chance(0.3)
-    move: Move = if is_guessing {
-      :guess(any_of(words, edit rng))
-    } else {
-      wild_move(view, edit rng)
-    }
-
-    _ = game.play(move) catch _ { continue }
+  var game = drawn_game(keypad, 20, edit rng)
+  while play_wild_move(edit game, edit rng, blind_guess_chance: 0.3) is not none {
     for word in words {
       told = game.duel.reminder(word) else continue
       suspects = game.view(:human).suspects

@@ -1,4 +1,6 @@
 import random { Rng }
+import ./duel { Duel, Event, Side }
+import ./game { Game }
 import ./keypad { Keypad }
 import ./rule { Rule, all_demands }
 import ./view { Move, View }
@@ -16,8 +18,35 @@ pub fn typed(text: Str) -> Rule {
 
 pub fn any_of<T: Copy>(items: [T], edit rng: Rng) -> T { items[rng.below(items.size)] }
 
+// A new game, with any two of the keypad's passwords.
+pub fn drawn_game(keypad: Keypad, budget: Size, edit rng: Rng) -> Game {
+  words = keypad.passwords()
+  Game(Duel(keypad, any_of(words, edit rng), any_of(words, edit rng), budget))
+}
+
+pub data Played { mover: Side, move: Move, event: Event }
+
+// Tries wild moves until the referee accepts one, or returns none if the duel is over. With
+// `blind_guess_chance`, the player guesses any password instead, whether or not it's a suspect.
+pub fn play_wild_move(edit game: Game, edit rng: Rng, blind_guess_chance: F64 = 0.0) -> Played? {
+  while game.duel.winner() is none {
+    mover = game.duel.turn
+    view = game.view(mover)
+    move: Move = if mover == :human and not view.must_repair and rng.chance(blind_guess_chance) {
+      :guess(any_of(view.book.keypad.passwords(), edit rng))
+    } else {
+      wild_move(view, edit rng)
+    }
+
+    event = game.play(move) catch _ { continue }
+    return Played { mover, move, event }
+  }
+
+  none
+}
+
 // The referee refuses many of these, and the repairs are seldom the cheapest.
-pub fn wild_move(view: View, edit rng: Rng) -> Move {
+fn wild_move(view: View, edit rng: Rng) -> Move {
   if view.must_repair {
     :repair(
       any_of(

@@ -1,6 +1,6 @@
 import ./duel { Duel }
 import ./game { Game }
-import ./helpers { any_of, small_keypad, spelled, typed, wild_move }
+import ./helpers { drawn_game, play_wild_move, small_keypad, spelled, typed }
 import ./keypad { Keypad }
 
 test "every rule that's suggested has bite, and the referee accepts it" (seed: u32) {
@@ -34,17 +34,13 @@ fn expect_true_figures(row: Str, game: Game) {
 
 test "wherever a duel stands, a hint's figures are what its rule would really do" (seed: u32) {
   var rng = random.new(seed)
-  keypad = Keypad("al7")
-  words = keypad.passwords()
-  var game = Game(Duel(keypad, any_of(words, edit rng), any_of(words, edit rng), 30))
+  var game = drawn_game(Keypad("al7"), 30, edit rng)
   round = rng.between(1, 6)
-  while game.duel.winner() is none and (game.duel.round < round or game.duel.stage != :moving) {
-    _ = game.play(wild_move(game.view(game.duel.turn), edit rng)) catch _ { continue }
+  while game.duel.round < round or game.duel.stage != :moving {
+    if play_wild_move(edit game, edit rng) is none { return }
   }
 
-  if game.duel.winner() is none {
-    for row in hint(game.view(:human), edit rng).lines()[1..] { expect_true_figures(row, game) }
-  }
+  for row in hint(game.view(:human), edit rng).lines()[1..] { expect_true_figures(row, game) }
 }
 
 test "a broken password's hint lists cheapest repairs" {

@@ -4,7 +4,7 @@ import ./computer { Mind, choose_move }
 import ./duel { Duel, Side }
 import ./ending { ending }
 import ./game { Game }
-import ./helpers { small_keypad, spelled, typed, wild_move }
+import ./helpers { play_wild_move, small_keypad, spelled, typed }
 import ./hints { hint }
 import ./narration { prompt }
 import ./rival { Rival }
@@ -55,8 +55,7 @@ test "whatever is played, nobody holds or suspects a word that the house shuts o
     .difference(Set.of(house.retired))
   var game = Game(Duel(small_keypad, words[0], words[1], 8, house))
   expect game.view(:human).suspects.size == admitted.size
-  while game.duel.winner() is none {
-    _ = game.play(wild_move(game.view(game.duel.turn), edit rng)) catch _ { continue }
+  while play_wild_move(edit game, edit rng) is not none {
     for side in Side.all {
       view = game.view(side)
       expect admitted.has(view.password) and view.suspects.all(word => admitted.has(word))

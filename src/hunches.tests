@@ -1,7 +1,5 @@
 import random
-import ./duel { Duel }
-import ./game { Game }
-import ./helpers { any_of, small_keypad, spelled, typed, wild_move }
+import ./helpers { drawn_game, play_wild_move, small_keypad, spelled, typed }
 
 expect appeal(spelled("bal7")) > appeal(spelled("bala")) > appeal(spelled("bllb")) > 0.0
 
@@ -23,12 +21,10 @@ test "thinning keeps the likely words, and the chances still add up" {
 test "while none has to be dropped, there's a hunch for each suspect and no other" (seed: u32) {
   var rng = random.new(seed)
   keypad = Keypad("al7")
-  words = keypad.passwords()
-  var game = Game(Duel(keypad, any_of(words, edit rng), any_of(words, edit rng), 8))
-  var hunches = first_hunches(words)
-  while game.duel.winner() is none {
-    event = game.play(wild_move(game.view(game.duel.turn), edit rng)) catch _ { continue }
-    hunches = hunches_after(hunches, event, game.duel.book)
+  var game = drawn_game(keypad, 8, edit rng)
+  var hunches = first_hunches(keypad.passwords())
+  while play_wild_move(edit game, edit rng) is some(played) {
+    hunches = hunches_after(hunches, played.event, game.duel.book)
     expect Set.of(hunches.map(hunch => hunch.word)) == Set.of(game.view(:computer).suspects)
     expect hunches.all(hunch => hunch.weight > 0.0)
   }
