@@ -9,7 +9,7 @@ limits src/main.stet
   // A ladder gets the passwords of a duel that's over, to retire them.
   only src/ladder may use src/duel.Duel.revealed_passwords
   // A reminder is only for the player, and the computer doesn't hear of it.
-  only src/session may use src/duel.Duel.reminder
+  only src/session may use src/duel.Duel.repeat_of
   only src/game, src/bout may use src/game.Game.view
   only src/session may use src/ending.ending
   // The seed would give anyone else the computer's first password.

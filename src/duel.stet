@@ -271,19 +271,32 @@ pub fn Duel.guess(edit self, word: Word) {
   pass_turn(edit @turn, edit @round, edit @active, edit @waiting)
 }
 
-// The answer that the player has had for this word since the computer's last repair, if any.
-pub fn Duel.reminder(self, word: Word) -> Warmth? {
-  claim every told: Warmth { (result == told) == is_standing_answer(@events, word, told) }
+// What becomes of a word that the player has already guessed in this duel.
+pub type Repeat =
+  // Its answer still stands, so the player hears that again, and keeps the turn.
+  | reminder(Warmth)
+  // The computer has repaired its password since, so it's an ordinary guess.
+  | retry
 
-  // It's true of the password now, so it never stands in the way of a winning guess.
+// Returns none if the player hasn't guessed this word.
+pub fn Duel.repeat_of(self, word: Word) -> Repeat? {
+  claim (result is none) == every told: Warmth { not @events.has(:guessed(:human, word, told)) }
+  claim every told: Warmth {
+    (result == :reminder(told)) == is_standing_answer(@events, word, told)
+  }
+
+  // A reminder is true of the password now, so it never stands in the way of a winning guess.
   spec password = @secret(:computer).password
-  claim if result is some(told) { told.is_true_of(word, password) }
-  claim if word == password and @winner() is none { result is none }
+  claim if result is some(:reminder(told)) { told.is_true_of(word, password) }
+  claim if word == password and @winner() is none { result is not some(:reminder(_)) }
 
   proof only_the_same_word_is_free(word, password)
+  var has_repaired_since = false
   for event in reverse @events {
-    if event is :repaired(:computer, _) { break }
-    if event is :guessed(:human, guess, warmth) and guess == word { return warmth }
+    if event is :repaired(:computer, _) { has_repaired_since = true }
+    if event is :guessed(:human, guess, warmth) and guess == word {
+      return if has_repaired_since { :retry } else { :reminder(warmth) }
+    }
   }
 
   none
@@ -297,15 +310,11 @@ spec fn is_standing_answer(events: [Event], guess: Word, told: Warmth) -> Bool {
   }
 }
 
-pub fn Duel.has_player_guessed(self, word: Word) -> Bool {
-  @events.any(event => event is :guessed(:human, guess, _) and guess == word)
-}
-
 // A reminder tells the player nothing new. Whether there is one, and what it says, are the same in
 // any two duels that have had the same announcements, whatever their passwords are.
 pub proof fn reminders_follow_from_announcements(a: Duel, b: Duel, word: Word) {
   require a.events == b.events
-  claim a.reminder(word) == b.reminder(word)
+  claim a.repeat_of(word) == b.repeat_of(word)
 }
 
 // This takes the fields, because a Duel's claims don't hold in the middle of a move.

@@ -69,14 +69,15 @@ test "a wrong guess is hot at one edit, warm at two, and cold beyond" {
 
 test "a reminder is of the player's own guess, and not of the computer's" {
   var duel = duel_of("abba", "ball")
-  expect duel.reminder(spelled("bal7")) is none
+  expect duel.repeat_of(spelled("bal7")) is none
   duel.guess(spelled("bal7"))
   duel.guess(spelled("7777"))
-  expect duel.reminder(spelled("bal7")) == :hot and duel.reminder(spelled("7777")) is none
+  expect duel.repeat_of(spelled("bal7")) == :reminder(:hot)
+  expect duel.repeat_of(spelled("7777")) is none
 }
 
 test "after the computer's repair, no earlier guess is a reminder until it's made again" {
-  (guess, reminder) = each(
+  (guess, warmth) = each(
     ("balll", Warmth.hot),    // It was hot before, too.
     ("aall", Warmth.warm),    // It was hot.
     ("7al77", Warmth.warm),   // It was cold.
@@ -89,9 +90,9 @@ test "after the computer's repair, no earlier guess is a reminder until it's mad
   duel.impose(typed("contain 7"))
   duel.repair(spelled("ball7"))
   duel.impose(typed("contain a"))
-  expect duel.reminder(spelled(guess)) is none and duel.has_player_guessed(spelled(guess))
+  expect duel.repeat_of(spelled(guess)) == :retry
   duel.guess(spelled(guess))
-  expect duel.reminder(spelled(guess)) == reminder
+  expect duel.repeat_of(spelled(guess)) == :reminder(warmth)
 }
 
 test "the players may have the same password" {

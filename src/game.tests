@@ -45,7 +45,7 @@ test "a reminder is true of every suspect, so it rules none of them out" (seed: 
   var game = drawn_game(keypad, 20, edit rng)
   while play_wild_move(edit game, edit rng, blind_guess_chance: 0.3) is not none {
     for word in words {
-      told = game.duel.reminder(word) else continue
+      some(:reminder(told)) = game.duel.repeat_of(word) else continue
       suspects = game.view(:human).suspects
       expect suspects.all(suspect => min(word.distance_to(suspect), 3) == Int(told))
     }

@@ -154,8 +154,7 @@ pub fn prompt(view: View) -> Text {
   "Repair {view.password}: type a new password. It can be done in {edits(cost)}. (hint)"
 }
 
-// A retry is the player's guess of a word that they last guessed before the computer's last repair.
-pub fn announcement(event: Event, club: Clubhouse, is_retry: Bool = false) -> Text {
+pub fn announcement(event: Event, club: Clubhouse) -> Text {
   match event {
     :ruled(author, rule, broke_password) => {
       decrees = if author == :human { "You decree" } else { "The computer decrees" }
@@ -169,13 +168,19 @@ pub fn announcement(event: Event, club: Clubhouse, is_retry: Bool = false) -> Te
     :repaired(:computer, cost) => "The computer whispers a new password, and pays {edits(cost)}."
     :guessed(guesser, guess, warmth) => {
       guesses = if guesser == :human { "You guess" } else { "The computer guesses" }
-      note = if is_retry { "{retry_note}\n" } else { "" }
-      "{guesses} {guess}.\n{note}{answer_line(warmth, club)}"
+      "{guesses} {guess}.\n{answer_line(warmth, club)}"
     }
   }
 }
 
-const retry_note = "You've tried it before, but the computer has repaired its password since."
+// This takes the place of the guess's announcement.
+pub fn retry(guess: Word, warmth: Warmth, club: Clubhouse) -> Text {
+  """
+    You guess {guess}.
+    You've tried it before, but the computer has repaired its password since.
+    {answer_line(warmth, club)}
+    """
+}
 
 pub fn reminder(guess: Word, warmth: Warmth, club: Clubhouse) -> Text {
   "You've already guessed {guess}, so it's still your move.\n{answer_line(warmth, club)}"

@@ -6,7 +6,7 @@ import system
 import ./bout { Bout, Opening }
 import ./clubhouse { Clubhouse }
 import ./command { Question, normalized, parse_command, parse_keep_command, parse_password_command }
-import ./duel { Side }
+import ./duel { Event, Repeat, Side }
 import ./ending { ending }
 import ./hints
 import ./ladder { Ladder }
@@ -202,25 +202,42 @@ fn Session.invite_move(self) {
 // Returns whether the move was made.
 fn Session.play_human(edit self, move: Move) -> Bool {
   // A reminder changes nothing, not even the hints' random numbers. Any other move is tried.
-  claim if move is :guess(word) and (old @bout).game.duel.reminder(word) is not none {
+  claim if move is :guess(word) and (old @bout).game.duel.repeat_of(word) is some(:reminder(_)) {
     identical(self, old self) and not result
   } else {
     Bout.play_human(_, move) called
   }
 
-  if move is :guess(word) and @bout.game.duel.reminder(word) is some(warmth) {
-    print_answer(narration.reminder(word, warmth, @club), narration.prompt(@bout.human_view()))
-    return false
+  if move is :guess(word) and @bout.game.duel.repeat_of(word) is some(repeat) {
+    return @repeat_guess(word, repeat)
   }
 
-  is_retry = move is :guess(word) and @bout.game.duel.has_player_guessed(word)
-  event = @bout.play_human(move) catch refusal {
-    Console.print(refusals.move_refusal(() => fail refusal, @bout.human_view()))
-    return false
-  }
-
-  print_paragraph(narration.announcement(event, @club, is_retry))
+  event = @try_move(move) else return false
+  print_paragraph(narration.announcement(event, @club))
   true
+}
+
+// Returns whether the guess took the turn.
+fn Session.repeat_guess(edit self, word: Word, repeat: Repeat) -> Bool {
+  match repeat {
+    :reminder(warmth) => {
+      print_answer(narration.reminder(word, warmth, @club), narration.prompt(@bout.human_view()))
+      false
+    }
+    :retry => {
+      some(:guessed(_, _, warmth)) = @try_move(:guess(word)) else panic("no guess is refused")
+      print_paragraph(narration.retry(word, warmth, @club))
+      true
+    }
+  }
+}
+
+// Returns the referee's announcement, or tells the player why the move is refused.
+fn Session.try_move(edit self, move: Move) -> Event? {
+  @bout.play_human(move) catch refusal {
+    Console.print(refusals.move_refusal(() => fail refusal, @bout.human_view()))
+    return none
+  }
 }
 
 // Its repair is printed right under the rule that forced it.
