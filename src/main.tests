@@ -1,6 +1,6 @@
-// The command's options and signals. The tests of what happens in a game are in scenes/.
+// The command's options and signals. What happens in a game is tested in the main_*.tests files.
 import server/scenarios { becomes_true, start_command }
-import ./scenes/runner { expect_in_order, move_prompt, run_game, run_main }
+import ./runner { expect_in_order, move_prompt, run_game, run_main }
 
 with scenarios
 

@@ -1,6 +1,6 @@
 // The lines that don't use up a turn: help, menu, rules, hint and suspects.
 import server/scenarios
-import /src/narration
+import ./narration
 import ./runner { expect_in_order, move_prompt, run_game }
 
 with scenarios

@@ -1,6 +1,6 @@
 // Single duels against each rival.
 import server/scenarios
-import /src/rival { Rival }
+import ./rival { Rival }
 import ./runner { expect_in_order, run_game, six_rules }
 
 with scenarios

@@ -1,7 +1,7 @@
 // Ladders: their lives and summary, their questions, and their house rules.
 import server/scenarios
-import /src/ladder_screens
-import /src/narration
+import ./ladder_screens
+import ./narration
 import ./runner { expect_in_order, move_prompt, run_game, six_rules, sock_keys }
 
 with scenarios

@@ -1,6 +1,6 @@
 // Runs the real main on a simulated machine. A file of tests that use this says `with scenarios`.
 import server/scenarios { CommandResult, run_command }
-import /src/main
+import ./main
 
 // Most tests use seed 2. It's at the Order of the Damp Sock, where the computer starts with bulbo4.
 pub const sock_keys = "  vowels [a][o][u]   consonants [b][g][l][z]   digits [4][7][8]"
