@@ -129,8 +129,8 @@ The program would crash rather than go on if a move came at the wrong stage of a
 | secret, duel | the budget, the histories and the referee |
 | reach, suspects, view, game | what each player can know |
 | steps, proofs/reach | the proof that a repair never takes a password out of its suspects |
-| appraisal, computer, hints | weighing moves, for the computer and for you |
-| rival, shape, hunches, champion | the rivals, the words that they can say, and the champion's judgement |
+| appraisal, scoring, computer, hints | weighing moves, for the computer and for you |
+| rival, shape, rookie, regular, champion, hunches | the rivals, the words that they can say, and each one's judgement |
 | bout | a game against the computer, and the proof that it plays blind |
 | ladder | the lives, and what each duel leaves for the next |
 | command, narration, ladder_screens, mode, refusals, ending, session, main | the terminal |

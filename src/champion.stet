@@ -3,14 +3,17 @@ import random { Rng }
 import ./appraisal { Appraisal, appraise_against }
 import ./duel { Warmth, is_open, warmth_at }
 import ./hunches { Hunch, first_hunches, odds }
+import ./scoring { Weights, entropy }
 import ./view { Move, View }
 import ./word { Word }
 
 // These weights were tuned against a player who picks the hint that breaks the most suspects.
-const win_worth = 10.0
-const later_win_worth = 7.0
-const cost_per_bit_revealed = 0.05
-const worth_per_bit_learned = 0.24
+const weights = Weights {
+  win_worth: 10.0,
+  later_win_worth: 7.0,
+  cost_per_bit_revealed: 0.05,
+  worth_per_bit_learned: 0.24,
+}
 
 const guesses_tried = 40
 const witness_count = 2_000
@@ -62,11 +65,11 @@ fn likely_passwords(view: View, hunches: [Hunch]) -> List<Hunch> {
 }
 
 fn score_rule(appraisal: Appraisal, view: View) -> F64 {
-  (before, after) = (F64(view.cover.size), F64(appraisal.cover_left))
-  if_survived = appraisal.mean_cost
-    - cost_per_bit_revealed * (before / after).log2()
-    - win_worth * (1.0 / after - 1.0 / before)
-  appraisal.knockout_chance * win_worth + (1.0 - appraisal.knockout_chance) * if_survived
+  (clue, risk) = weights.exposure(appraisal, view)
+
+  // Adding the two up first, as the regular does, would round differently, and could change which
+  // of two tied moves a seed plays.
+  weights.score_rule(appraisal, appraisal.mean_cost - clue - risk)
 }
 
 // After a miss, its next guess would be the likeliest word of the warmth that it heard.
@@ -79,6 +82,5 @@ fn score_guess(guess: Hunch, likely: [Hunch]) -> F64 {
   }
 
   next_chance = likeliest.sum() - guess.weight
-  bits = shares.filter(share => share > 0.0).sum(share => -share * share.log2())
-  win_worth * guess.weight + later_win_worth * next_chance + worth_per_bit_learned * bits
+  weights.score_guess(guess.weight, next_chance, entropy(shares))
 }
