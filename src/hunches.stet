@@ -11,6 +11,14 @@ import ./word { Word, max_length }
 const overpayment_chance = 0.01
 const hunches_followed = 10_000
 
+// What each sayable shape weighs in all. That's about what all the words of one length weigh by
+// their fluency.
+const weight_per_sayable_shape = 15.0
+
+// A keypad has three or four keys of each kind, so each of a shape's letters divides its weight
+// among about that many words.
+const share_per_key = 0.3
+
 // Weights only count in proportion to each other.
 pub data Hunch { word: Word, weight: F64 }
 
@@ -18,12 +26,14 @@ pub fn first_hunches(words: [Word]) -> List<Hunch> {
   words.map(word => Hunch { word, weight: appeal(word) })
 }
 
-// Each length gets about the same weight in all, and the sayable shapes get most of it.
+// Any word has some weight for its fluency, which adds up to about the same for each length. A
+// sayable word also has its share of its shape's weight, and those shares are most of the total.
 fn appeal(word: Word) -> F64 {
   keys = word.keys()
   var fluency = if kind_of(keys[0]) == :consonant { 3.0 } else { 1.0 }
   for i in 1..keys.size { fluency *= ease(kind_of(keys[i - 1]), kind_of(keys[i])) }
-  fluency + if is_sayable(word) { 15.0 * 0.3.powi(keys.size) } else { 0.0 }
+  if not is_sayable(word) { return fluency }
+  fluency + weight_per_sayable_shape * share_per_key.powi(keys.size)
 }
 
 table ease(kind: Kind, next: Kind) -> F64 {
