@@ -131,6 +131,6 @@ The program would crash rather than go on if a move came at the wrong stage of a
 | steps, proofs/reach | the proof that a repair never takes a password out of its suspects |
 | appraisal, scoring, computer, hints | weighing moves, for the computer and for you |
 | rival, shape, rookie, regular, champion, hunches | the rivals, the words that they can say, and each one's judgement |
-| bout | a game against the computer, and the proof that it plays blind |
+| bout, stream | a game against the computer, its random numbers, and the proof that it plays blind |
 | ladder | the lives, and what each duel leaves for the next |
 | command, narration, ladder_screens, mode, refusals, ending, session, main | the terminal |

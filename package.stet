@@ -14,5 +14,7 @@ limits src/main.stet
   only src/session may use src/ending.ending
   // The seed would give anyone else the computer's first password.
   only src/bout may use src/computer.choose_password, src/computer.invent_password
+  // Every generator comes from the one list of streams, which is proved to keep them apart.
+  only src/stream may use random.new, random.stream
   // Moves are only chosen and played in a bout, which is proved to keep the computer blind.
   only src/bout may use src/computer.choose_move, src/game.Game.play

@@ -8,6 +8,7 @@ import ./game { Game, games_stay_alike, view_hides_rival_password }
 import ./house { House }
 import ./rival { Rival }
 import ./shape { is_sayable }
+import ./stream { Stream }
 import ./view { Move, View }
 import ./word { Word, edit_distance }
 
@@ -23,11 +24,9 @@ pub type Opening {
 pub fn Opening.new(seed: Int, duels_played: Size = 0, house: House = House {}) -> Opening {
   claim result.house == house
 
-  var rng = random.new(seed)
+  var rng = Stream.duel(0).for_seed(seed)
   club = Clubhouse.all[rng.below(Clubhouse.all.size)]
-
-  // Stream 1 is for the hints.
-  if duels_played > 0 { rng = random.stream(seed, 1 + duels_played) }
+  if duels_played > 0 { rng = Stream.duel(duels_played).for_seed(seed) }
   computer_password = computer.choose_password(club.keypad(), house, edit rng)
   Opening { club, house, computer_password, rng }
 }

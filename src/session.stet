@@ -15,6 +15,7 @@ import ./mode { Mode }
 import ./narration
 import ./refusals
 import ./rival { Rival }
+import ./stream { Stream }
 import ./view { Move }
 import ./word { Word }
 
@@ -142,12 +143,11 @@ fn offer_house_rule(edit ladder: Ladder) -> Bool {
   false
 }
 
-// One duel in play. Hints depend on the player's password, so they have random numbers of their
-// own.
+// One duel in play.
 type Session { club: Clubhouse, mode: Mode, bout: Bout, hint_rng: Rng }
 
 fn Session.new(seed: Int, club: Clubhouse, mode: Mode, take bout: Bout) -> Session {
-  Session { club, mode, bout, hint_rng: random.stream(seed, 1) }
+  Session { club, mode, bout, hint_rng: Stream.hints.for_seed(seed) }
 }
 
 // Plays round after round, until someone has won or the player has left.
