@@ -11,17 +11,19 @@ from concurrent.futures import ThreadPoolExecutor
 
 sys.path.insert(0, os.path.join(os.path.dirname(__file__), "..", "test"))
 from door import Door, is_prompted
+from player import choose_repair
 from referee import KINDS
+from screens import endings_in, hinted_rules, keys_in, lineup_in
 
 SHAPES = ("cvcv", "cvcd", "cvcvc", "ccvcd", "cvcvd", "cvccv", "vcvcd", "cvcvcd", "cvccvd", "cvcvdd")
 
 
-def at_random(ideas, rng):
-    return rng.choice(ideas)
+def at_random(hints, rng):
+    return rng.choice(hints)
 
 
-def most_broken(ideas, _rng):
-    return max(ideas, key=lambda idea: idea[1])
+def most_broken(hints, _rng):
+    return max(hints, key=lambda hint: hint.percent_broken)
 
 
 def sayable_word(keys, rng):
@@ -30,26 +32,24 @@ def sayable_word(keys, rng):
 
 
 def choose_move(door, pick, rng):
-    title, *rows = door.say("suspects").split("\n\n")[0].splitlines()
-    suspects = " ".join(rows).split() or [title.split()[-1].rstrip(".")]
+    suspects = lineup_in(door.say("suspects")).words
     if len(suspects) > 3:
-        hints = re.findall(r"^  (.+?)  +(\d+)% of suspects +([\d,]+)$", door.say("hint"), re.M)
-        ideas = [(rule, int(percent)) for rule, percent, cover in hints if int(cover.replace(",", "")) > 3]
-        if ideas:
-            return pick(ideas, rng)[0]
+        hints = [hint for hint in hinted_rules(door.say("hint")) if hint.cover > 3]
+        if hints:
+            return pick(hints, rng).rule
     return "guess " + rng.choice(suspects)
 
 
 def is_won(seed, rival, pick):
     rng, door = random.Random(seed), Door("--seed", seed, "--rival", rival)
-    text = door.say(sayable_word("".join(re.findall(r"\[(.)\]", door.read())), rng))
+    text = door.say(sayable_word(keys_in(door.read()), rng))
     while is_prompted(text):
         if is_prompted(text, "Repair "):
-            text = door.say(rng.choice(door.say("hint").splitlines()[1].split()))
+            text = door.say(choose_repair(door, rng))
         else:
             text = door.say(choose_move(door, pick, rng))
     assert door.wait() == 0
-    return "=== You win!" in text
+    return endings_in(text)[-1].title == "You win!"
 
 
 def count_wins(rival, pick, seeds):

@@ -5,12 +5,13 @@ Each duel is checked as in duels.py. Pass a number to play more ladders.
 """
 import itertools
 import random
-import re
 import sys
 
+from checks import check_ending, check_reminders_are_free
 from door import Door, is_prompted
-from duels import check_ending, check_reminders_are_free, choose_move
+from player import choose_move, choose_repair
 from referee import HUMAN, events_in, meaning
+from screens import endings_in, keys_in, retired_in, summary_in
 from secrecy import check_secrecy
 
 RIVALS = ("rookie", "regular", "champion")
@@ -21,19 +22,19 @@ class Climber(Door):
         super().__init__("--seed", seed, "--edits", budget, "--ladder")
         self.rng, self.budget = random.Random(seed), budget
         self.house_rules, self.retired = [], set()
-        keys = re.findall(r"\[(.)\]", self.read())
+        keys = keys_in(self.read())
         self.allowed = ["".join(word) for length in (4, 5, 6) for word in itertools.product(keys, repeat=length)]
 
     def peek(self):
         """Returns the computer's password, from the ending of a replay that stops here."""
-        return self.replay(self.lines).split("COMPUTER\n")[-1].split("\n\n")[0].splitlines()[-2].split()[1]
+        return endings_in(self.replay(self.lines))[-1].computer.final
 
     def duel(self, rung):
         """Plays and checks one duel, and returns what it printed."""
         opening = self.transcript.split("=== Duel")[-1]
         labels = [f"{at + 1}. house: {rule}" for at, rule in enumerate(self.house_rules)]
         assert rung in opening and all(label in opening for label in labels), opening
-        assert opening.partition("retired:\n")[2].split("\n\n")[0].split() == sorted(self.retired), opening
+        assert retired_in(opening) == sorted(self.retired), opening
 
         start, typed = len(self.transcript), [self.rng.choice(self.allowed)]
         text = self.say(typed[0])
@@ -43,7 +44,7 @@ class Climber(Door):
         honest_turns = self.rng.randint(2, 11)
         while is_prompted(text, ("Your move:", "Repair ")):
             if is_prompted(text, "Repair "):
-                typed.append(self.rng.choice(self.say("hint").splitlines()[1].split()))
+                typed.append(choose_repair(self, self.rng))
                 text = self.say(typed[-1])
             else:
                 text = self.say(choose_move(self, self.rng) if honest_turns else "guess " + self.peek())
@@ -93,7 +94,7 @@ def climb(seed, budget):
     assert climber.wait() == 0 and climber.replay(climber.lines) == climber.transcript
     check_reminders_are_free(climber)
     check_secrecy(climber)
-    assert re.findall(r"^  \d\. the (\w+) +won by (.+), (.+)$", text, re.M) == rows, text
+    assert summary_in(text) == rows, text
     print(seed, climber.house_rules, rows)
     return wins == 3
 

@@ -2,20 +2,17 @@
 import re
 
 from referee import distance, events_in
-
-ENDING = re.compile(r"^=== (?:You win!|The computer wins|You slip away) =(?s:.+?)COMPUTER\n((?:.+\n)+)", re.M)
-SCORE = re.compile(r"^  You +(\w+) +(\d+) edits? left", re.M)
-LINEUP = re.compile(r"^The computer's password (?:can only be (\w+)\.|is one of .+:\n((?:(?: +\w+)+\n)+))", re.M)
+from screens import LINEUP, endings_in, lineup_in, own_score, suspect_count
 
 
-def passwords_in(ending):
-    """Returns the words in the computer's column."""
-    return {word for row in ending[1].splitlines()[:-1] for word in re.findall(r"[a-z\d]{4,6}", row[13:22])}
+def revealed_in(text):
+    """Returns the computer's passwords, from every ending."""
+    return sorted({word for ending in endings_in(text) for word in ending.computer.passwords()})
 
 
 def prying_lines(seen, secrets):
     """Returns lines for the prompt that `seen` ends with, which draw each answer and refusal there."""
-    retired = sorted({word for ending in ENDING.finditer(seen) for word in passwords_in(ending)})
+    retired = revealed_in(seen)
     prompt = seen.splitlines()[-1]
     if prompt.startswith("Invent a"):
         return ["help", "rules", "?", *retired]
@@ -24,17 +21,17 @@ def prying_lines(seen, secrets):
 
     questions = ["help", "menu", "rules", "suspects"]  # The scripts' players ask for hints themselves.
     if prompt.startswith("Repair "):
-        own, edits_left = SCORE.findall(seen)[-1]
-        too_far = [word for word in secrets if distance(own, word) > int(edits_left)]
+        own, edits_left = own_score(seen)
+        too_far = [word for word in secrets if distance(own, word) > edits_left]
         return [*questions, "?", "not stutter", own, *retired, *too_far]
     return [*questions, "?", "contain ?", "not contain ?", "guess", "guess ?", "length 9", "not length 9"]
 
 
 def without_lineups(text):
     """A lineup may have the password, so long as it hides it among as many words as it should."""
-    def check(lineup):
-        count = re.findall(r"^  Computer .+ left, [a-z ]+([\d,]*)", text[:lineup.start()], re.M)[-1]
-        assert len(set((lineup[1] or lineup[2]).split())) == min(int(count.replace(",", "") or 1), 45), lineup[0]
+    def check(match):
+        count = suspect_count(text[:match.start()])
+        assert len(set(lineup_in(match[0]).words)) == min(count, 45), match[0]
         return ""
     return LINEUP.sub(check, text)
 
@@ -62,17 +59,17 @@ def find(word, text):
 
 def check_secrecy(door):
     """Replays a finished duel or ladder, prying at every prompt, and checks what that prints."""
-    secrets = sorted({word for ending in ENDING.finditer(door.transcript) for word in passwords_in(ending)})
+    secrets = revealed_in(door.transcript)
     seen, lines = door.transcript.removesuffix("".join(door.replies)), []
     for line, reply in zip(door.lines, door.replies):
         lines += [*prying_lines(seen, secrets), line]
         seen += reply
 
     transcript = door.replay(lines)
-    endings = list(ENDING.finditer(transcript))
+    endings = endings_in(transcript)
     assert endings and events_in(transcript) == events_in(door.transcript), transcript
     for ending in endings:
-        early = without_fair_mentions(transcript[:ending.start()], lines)
-        for word in passwords_in(ending):
+        early = without_fair_mentions(transcript[:ending.start], lines)
+        for word in ending.computer.passwords():
             leak = find(word, early)
             assert not leak, f"{word} is shown early: {early[:leak.end() + 80][-400:]}"
