@@ -125,7 +125,7 @@ The program would crash rather than go on if a move came at the wrong stage of a
 | In src/ | Has |
 |-|-|
 | word, key, keypad, clubhouse | words, edit distance, and what can be typed at each door |
-| rule, wording, house, rulebook | what rules mean, how they're typed and read out, which words are allowed, and the search for repairs |
+| rule, form, wording, rule_parser, house, rulebook | what rules mean, when they open, how they're printed and typed, which words are allowed, and the search for repairs |
 | secret, duel | the budget, the histories and the referee |
 | reach, suspects, view, game | what each player can know |
 | steps, proofs/reach | the proof that a repair never takes a password out of its suspects |

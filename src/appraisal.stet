@@ -1,7 +1,7 @@
 // Estimates how much each rule that a player could impose would hurt the rival, and what it would
 // give away.
 import random { Rng }
-import ./duel { is_open }
+import ./form { is_open }
 import ./rule { Rule, rules_obeyed_by }
 import ./view { View }
 import ./word { Word, max_length }

@@ -1,7 +1,8 @@
 // The champion's judgement. It plays its hunches, where the other rivals play the suspects.
 import random { Rng }
 import ./appraisal { Appraisal, appraise_against }
-import ./duel { Warmth, is_open, warmth_at }
+import ./duel { Warmth, warmth_at }
+import ./form { is_open }
 import ./hunches { Hunch, first_hunches, odds }
 import ./scoring { Weights, entropy }
 import ./view { Move, View }

@@ -2,10 +2,10 @@
 import ./house { House }
 import ./keypad { Keypad }
 import ./mode { Mode }
+import ./rule_parser { parse_rule }
 import ./rulebook { check_password }
 import ./view { Move }
 import ./word { Word }
-import ./wording { parse_rule }
 
 // A line as every prompt reads it: trimmed and in lower case. A blank line gives none.
 pub fn normalized(typed: [u8]) -> Text? {

@@ -1,12 +1,14 @@
 import random { Rng }
 import ./clubhouse { Clubhouse }
+import ./form { form_of }
 import ./helpers { any_of, small_keypad, spelled, typed }
 import ./keypad { Misspelling }
 import ./ladder { Rung }
 import ./narration { announcement, explained }
 import ./refusals { not_a_rule }
 import ./rule { Demand, Rule, all_demands }
-import ./wording { NotARule, footnote, form_of, sentence, shorthand }
+import ./rule_parser { NotARule }
+import ./wording { footnote, sentence, shorthand }
 
 fn on_turn(line: Str) -> Command { parse_command(line, small_keypad, must_repair: false) }
 fn when_broken(line: Str) -> Command { parse_command(line, small_keypad, must_repair: true) }

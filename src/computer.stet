@@ -1,7 +1,8 @@
 // The computer player. All that it's given is its own view of the game, and the announcements.
 import random { Rng }
 import ./champion
-import ./duel { Event, is_open }
+import ./duel { Event }
+import ./form { is_open }
 import ./house { House }
 import ./hunches { Hunch, first_hunches, hunches_after }
 import ./keypad { Keypad }

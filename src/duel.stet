@@ -1,11 +1,11 @@
 // The referee, who knows both passwords and judges every move.
+import ./form { is_open }
 import ./house { House }
 import ./keypad { Keypad }
 import ./rule { Rule }
 import ./rulebook { BrokenRule, Retired, Rulebook, check_password, obeys_all }
 import ./secret { Repair, Secret, TooCostly }
 import ./word { Word, edit_distance, only_the_same_word_is_free }
-import ./wording { form_of }
 
 pub type Side = human | computer
 
@@ -149,8 +149,6 @@ spec fn Duel.has_secrets_of(self, other: Duel) -> Bool {
 spec fn Duel.is_one_turn_after(self, earlier: Duel) -> Bool {
   @turn != earlier.turn and @round == earlier.round + if earlier.turn == :computer { 1 } else { 0 }
 }
-
-pub fn is_open(rule: Rule, round: Int) -> Bool { form_of(rule.demand).round <= round }
 
 pub type RuleRefusal = too_early | disobeyed | redundant
 

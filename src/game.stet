@@ -1,5 +1,6 @@
 // A duel, with what each player has learned from it.
-import ./duel { Duel, Event, Side, is_affordable_repair, is_open }
+import ./duel { Duel, Event, Side, is_affordable_repair }
+import ./form { is_open }
 import ./house { House }
 import ./keypad { Keypad }
 import ./suspects { Suspects }

@@ -3,9 +3,9 @@ import ./duel { Duel, Event, Side }
 import ./game { Game }
 import ./keypad { Keypad }
 import ./rule { Rule, all_demands }
+import ./rule_parser { parse_rule }
 import ./view { Move, View }
 import ./word { Word }
-import ./wording { parse_rule }
 
 pub fn spelled(text: Str) -> Word { Word.of(text) else panic("a test's word is too long") }
 

@@ -1,11 +1,12 @@
 // Help for the player, worked out from their own view as the computer's moves are from its view.
 import random { Rng }
 import ./appraisal { appraise_rules }
+import ./form { Form, form_of }
 import ./narration { edits, grid }
 import ./rule { Rule }
 import ./view { View }
 import ./word { Word }
-import ./wording { Form, form_of, shorthand }
+import ./wording { shorthand }
 
 const min_bite = 0.25
 const ideas_shown = 6

@@ -1,6 +1,7 @@
 // What the player reads during a duel. None of it is made from the computer's password.
 import ./clubhouse { Clubhouse }
 import ./duel { Event, Side, Warmth }
+import ./form { Form }
 import ./house { House }
 import ./key { Kind, kind_of }
 import ./keypad { Keypad, min_length }
@@ -8,7 +9,7 @@ import ./rival { Rival }
 import ./rule { Rule }
 import ./view { View }
 import ./word { Word, max_length }
-import ./wording { Form, footnote, sentence }
+import ./wording { footnote, sentence }
 
 const screen_width = 80
 const words_per_row = 9

@@ -1,10 +1,10 @@
-import ./duel { Duel, is_open }
+import ./duel { Duel }
+import ./form { form_of, is_open, strangest_round }
 import ./game { Game }
 import ./helpers { small_keypad, spelled, typed }
 import ./refusals { broken_rule }
 import ./rule { Demand, all_demands }
 import ./rulebook { BrokenRule, Rulebook }
-import ./wording { form_of, strangest_round }
 
 test "the board marks the broken rule, and the prompt gives the cheapest price" {
   var game = Game(Duel(small_keypad, spelled("lab7"), spelled("ball7"), 1))

@@ -6,11 +6,11 @@ import ./keypad { Keypad, Misspelling, min_length }
 import ./ladder { KeepRefusal, min_allowed_words }
 import ./narration { edits, explained, keypad_line, menu_row }
 import ./rule { Rule }
+import ./rule_parser { NotARule }
 import ./rulebook { BrokenRule, Retired }
 import ./secret { TooCostly }
 import ./view { View }
 import ./word { max_length }
-import ./wording { NotARule }
 
 // A parameter can't hold one of several types of failure, so each of these three takes a function
 // that fails with it.

@@ -2,12 +2,12 @@
 // away.
 import random { Rng }
 import ./appraisal { Appraisal, appraise_rules, draw_suspects }
-import ./duel { Warmth, is_open, warmth_at }
+import ./duel { Warmth, warmth_at }
+import ./form { form_of, is_open, strangest_round }
 import ./rule { Rule }
 import ./scoring { Weights, entropy }
 import ./view { Move, View }
 import ./word { Word }
-import ./wording { form_of, strangest_round }
 
 // These were tuned by having the computer play itself.
 const weights = Weights {
