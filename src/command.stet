@@ -55,7 +55,7 @@ pub fn parse_command(line: Str, keypad: Keypad, must_repair: Bool) -> Command {
     (true, [word]) | (true, ["repair", word]) => :repair(keypad.spell(word))
     (true, _) => fail RepairComesFirst {}
     (false, ["guess", ..]) => :guess(keypad.spell(words[1..].join(" ")))
-    (false, _) => :impose(parse_rule(words, keypad))
+    (false, _) => :impose(parse_rule(words.join(" "), keypad))
   })
 }
 

@@ -34,6 +34,8 @@ test "before a duel, a line is a password, help or quit, and in a ladder it may 
 
 test "on a turn, a line is a rule or a guess" {
   expect on_turn("  not   contain\t7 ") == :play(:impose(typed("not contain 7")))
+  expect on_turn("\"  must  not repeat a  key. \"\t(no key  twice, anywhere in the word)")
+    == :play(:impose(typed("not repeat")))
   expect on_turn("guess ball") == :play(:guess(spelled("ball")))
   expect on_turn("guess") fails Misspelling.wrong_length
   expect on_turn(each("guess bell", "guess ba ll")) fails Misspelling.unknown_key

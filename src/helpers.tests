@@ -13,7 +13,7 @@ pub fn spelled(text: Str) -> Word { Word.of(text) else panic("a test's word is t
 pub const small_keypad: Keypad = Keypad("abl7")
 
 pub fn typed(text: Str) -> Rule {
-  parse_rule(text.words().list(), small_keypad) catch _ { panic("a test's rule is mistyped") }
+  parse_rule(text, small_keypad) catch _ { panic("a test's rule is mistyped") }
 }
 
 pub fn any_of<T: Copy>(items: [T], edit rng: Rng) -> T { items[rng.below(items.size)] }

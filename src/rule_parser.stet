@@ -7,26 +7,28 @@ import ./wording { footnote, sentence }
 
 pub type NotARule = unknown | bad_operands(form: Form, is_ban: Bool)
 
-// Reads a rule's shorthand or its sentence, from words in lower case. Either may be in quotation
-// marks, and a sentence may be followed by its own footnote, in brackets.
-pub fn parse_rule(words: [Str], keypad: Keypad) -> Rule {
-  line = words.join(" ")
+// Reads a rule's shorthand or its sentence, from a line in lower case with one space between its
+// words. Either may be in quotation marks, and a sentence may be followed by its own footnote.
+pub fn parse_rule(line: Str, keypad: Keypad) -> Rule {
   if read_sentence(line, keypad) is some(rule) { return rule }
-  quoted = inside_quotes(line) else return parse_shorthand(words, keypad)
-  parse_shorthand(quoted.words().list(), keypad) catch _ { fail NotARule.unknown }
+  quoted = inside_quotes(line) else return parse_shorthand(line, keypad)
+
+  // Quotation marks are only taken so that a printed rule can be typed back. A mistake in them may
+  // as well be a decree's sentence as a shorthand, so it gets no advice on a shorthand's operands.
+  parse_shorthand(quoted, keypad) catch _ { fail NotARule.unknown }
 }
 
 fn read_sentence(line: Str, keypad: Keypad) -> Rule? {
-  (statement, note) = line.cut('(')
-  words = (inside_quotes(statement.trim_end()) else statement).words().list()
-  rule = try find_by_sentence(without_preamble(words).join(" ").trim_suffix("."), keypad)
+  (before_note, note) = line.cut('(')
+  statement = inside_quotes(before_note.trim_end()) else before_note.trim_end()
+  rule = try find_by_sentence(without_preamble(statement).trim_suffix("."), keypad)
   if note is none or note == "{try footnote(rule, keypad)})" { rule } else { none }
 }
 
-fn inside_quotes(text: Str) -> Str? { (try text.strip_prefix(`"`)).strip_suffix(`"`) }
+fn inside_quotes(text: Str) -> Str? { (try text.strip_prefix(`"`)).strip_suffix(`"`)?.trim() }
 
-fn parse_shorthand(words: [Str], keypad: Keypad) -> Rule {
-  phrase = without_preamble(words)
+fn parse_shorthand(text: Str, keypad: Keypad) -> Rule {
+  phrase = without_preamble(text).words().list()
   is_ban = phrase is ["not", ..]
   rest = if is_ban { phrase[1..] } else { phrase }
   [name, ..] = rest else fail NotARule.unknown
@@ -35,12 +37,12 @@ fn parse_shorthand(words: [Str], keypad: Keypad) -> Rule {
   Rule { demand, is_ban }
 }
 
-fn without_preamble(words: [Str]) -> [Str] {
-  match words {
-    ["your", "password", "must", ..] => words[3..]
-    ["must" | "rule", ..] => words[1..]
-    else => words
+fn without_preamble(text: Str) -> Str {
+  for preamble in ["your password must ", "must ", "rule "] {
+    if text.strip_prefix(preamble) is some(rest) { return rest }
   }
+
+  text
 }
 
 fn find_by_sentence(text: Str, keypad: Keypad) -> Rule? {

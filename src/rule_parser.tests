@@ -3,7 +3,7 @@ import ./wording { shorthand }
 
 pub const door: Keypad = Keypad("aoubglz478")
 
-pub fn parse(text: Str) -> Rule { parse_rule(text.lower_ascii().words().list(), door) }
+pub fn parse(text: Str) -> Rule { parse_rule(text.lower_ascii(), door) }
 
 test "a rule can be typed in shorthand or as a sentence" {
   expect parse(each("contain z", "must contain z", "rule contain z", "contain the letter z"))
