@@ -1,15 +1,23 @@
 # Your Password Must Contain
 
-A word duel against the computer, for a seat in a make-believe clubhouse. You each invent a secret password on the door's keypad, and take turns adding ever stranger rules that your own obeys. A password that breaks has to be repaired from a budget of six edits. Win by leaving the computer a repair that it can't afford, or by guessing its word. Every rule you make is a clue to yours.
+This is a word game that you play against the computer in a terminal. The two of you duel for the last seat in a make-believe clubhouse, by inventing nonsense passwords and then making ever stranger rules about what a password must contain.
+
+## How to play a duel
+
+Build the game, and start it:
 
     stet build
     tmp/main
 
-`--edits N` sets the budget: a small one makes a brawl, and a large one a guessing game. `--seed N`, with the same other options, repeats a duel or a ladder. To see a short duel:
+The doorkeeper shows you a keypad of ten keys, and you and the computer each invent a secret password from them. Then you take turns. On your turn, you either add a rule or guess the computer's password.
+
+Your own password has to obey the rule that you add, so every rule is a clue to it. From then on, the rule binds you both. Whoever's password it breaks has to repair that password, out of a budget of six edits for the whole duel. You win by guessing the computer's password, or by leaving it a repair that it can't afford, and it can beat you in the same two ways.
+
+This command plays a short duel:
 
     printf '%s\n' glub7 'contain g' 'end digit' gluba7 'guess bulgo4' | tmp/main --seed 2
 
-It ends with both words' histories:
+You choose glub7 and demand a g, which makes the computer repair its password. Its second rule breaks yours, so you repair it to gluba7, and then you guess right. The ending shows both passwords' histories:
 
       YOU        COMPUTER
       glub7      bulbo4
@@ -21,7 +29,7 @@ It ends with both words' histories:
       gluba7     bulgo4
       5 left     5 left
 
-## Playing
+These are the lines that you can type:
 
 | Type | To |
 |-|-|
@@ -41,9 +49,11 @@ Leaving a duel by `quit` or Ctrl-D shows the ending. Ctrl-C stops the game at on
 
 The suspects come from the doorkeeper's announcements alone. You may do better: the computer starts with a word that can be said aloud, and always makes one of the cheapest repairs.
 
+`--edits N` sets the budget. A small one makes a brawl, and a large one makes a guessing game. `--seed N`, with the same other options, repeats a duel or a ladder.
+
 ## Rivals
 
-`--rival rookie`, `regular` or `champion` plays one duel against that rival. The regular is the default. Only their judgement differs:
+`--rival rookie`, `regular` or `champion` plays one duel against that rival. The regular is the default. The three differ only in their judgement:
 
 - The rookie tries any rule that might hurt. It's likelier to guess when few suspects are left, but doesn't wait to be sure: it may guess one of six words, and often misses.
 - The regular weighs what each rule would cost you against what it gives away.
@@ -60,77 +70,52 @@ That player starts with a word that can be said aloud, takes a hinted repair, pa
 
 ## The ladder
 
-`--ladder` meets the three in that order, at one clubhouse, with three lives. It can't go with `--rival`. A win moves you up. A loss costs a life, and you meet that rival again. Each duel has new passwords and full budgets, and a summary comes last.
+With `--ladder`, you meet the three rivals in that order, at one clubhouse, and you have three lives. It can't go with `--rival`. A win moves you up. A loss costs a life, and you meet that rival again. Each duel has new passwords and full budgets, and a summary comes last.
 
 - **House rules.** After you beat the rookie or the regular, `keep N` makes one of that duel's rules stand from the start of every later duel, and `keep none` passes. It has to leave at least 1,000 allowed words.
 - **Retired passwords.** When a duel ends, every password in its histories is retired. Nobody may hold it again, though it may be guessed.
 
 `rules` shows both. If they leave the computer no word that it can say aloud, it starts with any allowed word, and the doorkeeper says so.
 
-## What's proved
+## What is proved
 
-The referee is the code that judges moves for the doorkeeper. All of this holds for each rival, and under any house rules and retired words.
+Stet's compiler proves these things of every duel, against any rival and under any house rules. The referee is the code that judges moves for the doorkeeper.
 
-- A rule is accepted exactly when its author's current password obeys it, its kind is open, and it shuts out some word that's still allowed.
-- A repair is accepted exactly when it obeys every standing rule, isn't retired and fits the budget. It costs exactly its edit distance, and nothing else costs edits.
-- When the referee refuses a move, its reason is true.
-- You lose on edits exactly when a rule breaks your password and no repair is affordable. A guess wins exactly when it's the rival's current password.
-- The referee announces each move, and tells the truth about whether a rule broke a password, what a repair cost and how warm a guess was.
-- You get a reminder exactly when you've already guessed that word in this duel, and the computer hasn't repaired since. It repeats the answer that you got, which is still true, so it never hides a winning guess.
-- A reminder tells you nothing new. Any two duels with the same announcements have the same reminders, whatever the passwords are.
-- A reminder changes nothing: not the duel, the computer's mind, or the random numbers of the computer or the hints.
-- The referee's history of a password has every version of it, in order.
-- The computer doesn't read your password. Take two duels with the same seed, budget, rival and earlier duels, in which you have any two passwords and make any moves. The computer makes the same moves in both, until the referee announces different things or one duel ends. That covers its lists of suspects, the champion's hunches and its random numbers.
-- Your view of a duel, which the board, the hints and the suspects are made from, doesn't give the computer's password away. Take two duels in which it has any two passwords, and you have the same one and make the same moves. Your view is the same in both, until the referee announces different things or one duel ends.
-- Once a duel has been set up, no ending is made until its play has stopped. That play only stops when someone wins or you leave is only tested.
-- Each password is always among its suspects.
-- The computer never tries a move that the referee would refuse, and always makes one of the cheapest repairs. When it has a turn and one suspect left, it wins.
-- Nobody starts with a password that breaks a house rule, or ever holds a retired one.
-- A finished duel retires just the passwords in its two histories. Nothing else retires a word, or brings one back.
-- The computer's starting word comes from the seed, the number of duels played, the house rules and the retired words alone.
-- A win moves you up one rival, and a loss costs one life. The ladder is over only when you beat the champion or lose your last life.
-- A rule is only kept if it was offered, and leaves at least 1,000 allowed words. Which rules are offered, and that an offer which leaves enough is accepted, are only tested.
+- **Moves are judged fairly.** A rule is accepted exactly when its author's password obeys it, its kind is open, and it shuts out some word that's still allowed. A repair is accepted exactly when it obeys every rule, isn't retired and fits the budget, and it costs exactly its edit distance.
+- **A loss is real.** You lose only if your password was guessed, or if there's no repair that you can afford.
+- **The referee tells the truth** when it announces a move, refuses one or reminds you of a guess. A reminder tells you nothing new, and changes nothing.
+- **The computer doesn't read your password.** Whichever one you choose, it plays the same way until the referee announces something different or the duel ends. In the same way, the facts behind your board, hints and suspects don't give its password away.
+- **The suspects always include the real password.**
+- **The ladder follows its rules** for each result that it records. A win moves you up, a loss costs a life, and that duel's passwords are retired. Nobody starts with a password that breaks a house rule, or ever holds a retired one.
 
-These proofs stop at the referee, the computer, the handling of a reminder, the timing of the ending and the ladder's records:
-- They take "obeys" and "open" from the code, so what a rule means and when it opens are only tested.
-- Reading the options, reading a line as a move, and putting an announcement into words are only tested.
-- Lives, rivals and retired words are proved right for each duel that the ladder records. That it records every finished duel, once, is only tested.
-- The counts of 1,000 words and of one suspect rely on no word being listed twice, which is only tested.
-- No proof rules out a crash or a hang.
+## What is only tested
 
-The compiler also enforces that:
-- The computer's modules can't ask the referee for a password.
-- The ending is the only screen that can ask the referee for the computer's password. The code that prints is handed the announcement of a computer's move, and never the move or the computer's view.
-- Only the ladder can ask for a finished duel's passwords, and only src/session.stet for a reminder.
-- Only src/bout.stet can change the game in play or ask the computer for a move.
+The proofs stop short of the terminal, and they take the meaning of each rule from the code. So we rely on tests for what a rule means and when it opens, how your lines are read, and all that's printed, including the hints and the ending. The same goes for how well each rival plays, that a duel goes on until someone wins or you leave, that a seed repeats a game, and that the ladder records each duel once, offers the right rules and counts the words that they leave. No proof rules out a crash or a hang.
 
-## What's checked at run time
+Keeping the computer's passwords off the screen until the ending isn't wholly proved either. The compiler limits which code may ask for them, but new code could find another way, so the tests look for them in all that's printed early.
 
-The program would crash rather than go on if a move came at the wrong stage of a turn, or if a password that isn't on the keypad reached the referee.
-
-## What's only tested
-
-- What each rule means, against a model at every clubhouse, and the kind and values of all 36 keys.
-- How each kind of rule is read and worded, and the round in which it opens.
-- That a rule can be typed back as it's printed, and with no other text in brackets, and that the advice on a mistyped rule leads to the rule that was meant.
-- That a password does what a footnote says exactly when it obeys that rule or ban.
-- That the computer starts with a word that can be said aloud if one is allowed, that it picks rules that hurt, and that a duel ends.
-- How hard each rival is, and that the same seed, options and lines give the same ladder.
-- That the suspects are just the words that NOTES.md says.
-- That no screen shows one of the computer's passwords early. The proofs and the compiler close today's ways to get one, but not a new one that's added to src/duel.stet or src/bout.stet, or code that works one out by playing on a copy of the duel. So test/secrecy.py replays the scripts' duels and ladders, asks questions and draws refusals at every prompt, and looks for each password in all that comes before its ending. It may only be there as a suspect, a hint, a guess or your own password.
-- All that's printed, including the announcements' words, the hints and the ending's table. test/duels.py plays whole duels against the built program at every clubhouse, and test/referee.py, which shares no code with it, checks each announcement and reminder against both histories. A replay without the reminded guesses has to print the rest unchanged. test/ladders.py does the same for whole ladders, and keeps its own lives, house rules and allowed words.
+`stet prove --thorough` checks the proofs, and `stet test --thorough --scripts` runs the tests.
 
 ## The code
 
 | In src/ | Has |
 |-|-|
 | word, key, keypad, clubhouse | words, edit distance, and what can be typed at each door |
-| rule, form, wording, rule_parser, house, rulebook | what rules mean, when they open, how they're printed and typed, which words are allowed, and the search for repairs |
+| rule, form, wording, rule_parser | what rules mean, when they open, how they're printed, and how they're typed |
+| house, rulebook | which words are allowed, and the search for repairs |
 | secret, duel | the budget, the histories and the referee |
 | reach, suspects, view, game | what each player can know |
 | steps, proofs/reach | the proof that a repair never takes a password out of its suspects |
-| appraisal, scoring, computer, hints | weighing moves, for the computer and for you |
-| rival, shape, rookie, regular, champion, hunches | the rivals, the words that they can say, and each one's judgement |
-| bout, stream | a game against the computer, its random numbers, and the proof that it plays blind |
+| appraisal, scoring | what a rule would do to each side, and the formulas that score a move |
+| computer, rival, shape | the computer player, who it plays as, and the words that it can say |
+| rookie, regular, champion, hunches | each rival's judgement |
+| bout, stream | a game against the computer, the proof that it plays blind, and a seed's random numbers |
 | ladder | the lives, and what each duel leaves for the next |
-| command, narration, ladder_screens, mode, refusals, ending, session, main | the terminal |
+| command | what a typed line means at each prompt |
+| narration, ladder_screens, refusals, hints, ending | the words of every screen |
+| mode | which screens a single duel gets, and which a ladder does |
+| session, main | running the game on the terminal, and its options |
+
+package.stet limits which modules may read a password. A module's tests are beside it, in a .tests file. The main_*.tests files play whole games through runner.tests, with a file for each subject.
+
+In test/, duels.py and ladders.py play against the built program. They share door.py to talk to it, screens.py to read it, player.py to choose moves, and checks.py and secrecy.py to check the result. referee.py is a second referee, which shares no code with the program on purpose.

@@ -4,6 +4,22 @@ import ./runner { expect_in_order, run_game }
 
 with scenarios
 
+test "README.md's duel ends as it shows" {
+  histories = """
+      YOU        COMPUTER
+      glub7      bulbo4
+      |          bulgo4 -1  1. you: contain the letter g
+      |          |          2. computer: not repeat a key
+      |          |          3. you: end with a digit
+      gluba7 -1  |          4. computer: be exactly 6 keys long
+      |          GUESSED       you guessed bulgo4: right
+      gluba7     bulgo4
+      5 left     5 left
+    """
+  output = run_game("--seed 2", ["glub7", "contain g", "end digit", "gluba7", "guess bulgo4"])
+  expect_in_order(output, ["You win!", "\n\n{histories}\n\n"])
+}
+
 test "the player wins by a guess" {
   output = run_game("--seed 2", [" GLUB7\r", "", "Guess BULBO4"])
   expect_in_order(output, ["That's the word!", "You win!", "glub7      bulbo4"])
