@@ -90,7 +90,7 @@ Stet's compiler proves these things of every duel, against any rival and under a
 
 ## What is only tested
 
-The proofs stop short of the terminal, and they take the meaning of each rule from the code. So we rely on tests for what a rule means and when it opens, how your lines are read, and all that's printed, including the hints and the ending. The same goes for how well each rival plays, that a duel goes on until someone wins or you leave, that a seed repeats a game, and that the ladder records each duel once, offers the right rules and counts the words that they leave. No proof rules out a crash or a hang.
+The proofs stop short of the terminal, and they take the meaning of each rule from the code. So we rely on tests for what a rule means and when it opens, how your lines and options are read, and all that's printed, including the hints and the ending. The same goes for how well each rival plays, that a duel goes on until someone wins or you leave, that a seed repeats a game, and that the ladder records each duel once, offers the right rules and counts the words that they leave. No proof rules out a crash or a hang.
 
 Keeping the computer's passwords off the screen until the ending isn't wholly proved either. The compiler limits which code may ask for them, but new code could find another way, so the tests look for them in all that's printed early.
 
